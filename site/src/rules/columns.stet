@@ -1,0 +1,170 @@
+// Which beads are shown as bearing weight.
+import ./bath { Bath, Bead, diameter, radius }
+
+// Two things touch if the gap between them is at most a twentieth of a bead.
+const slack = diameter / 20
+const reach = diameter + slack
+
+// Beads that lie side by side pass no weight down, so one has to be at least this much higher.
+const least_rise = diameter / 5
+
+fn rests_on(upper: Bead, lower: Bead) -> Bool {
+  (across, rise) = (upper.x - lower.x, upper.y - lower.y)
+  least_rise <= rise <= reach and across * across + rise * rise <= reach * reach
+}
+
+fn touches_floor(bead: Bead) -> Bool { bead.y <= radius + slack }
+
+fn touches_platform(bead: Bead, platform: Int) -> Bool { bead.y + radius + slack >= platform }
+
+// Says of each of the bath's beads whether contacts run from the platform, through it, to the
+// floor.
+pub fn find_bearing(bath: Bath) -> List<Bool> {
+  claim result.size == bath.beads.size
+  claim every at in 0..result.size { result[at] == bears_weight(bath, at) }
+
+  (pressed, standing) = (find_pressed(bath), find_standing(bath))
+  List.filled_by(bath.beads.size, at => pressed[at] and standing[at])
+}
+
+// Works up from the floor, so that all that a bead could rest on has been decided already.
+fn find_standing(bath: Bath) -> List<Bool> {
+  claim result.size == bath.beads.size
+  claim every at in 0..result.size { result[at] == is_joined_to_floor(bath, at) }
+
+  var standing = List<Bool>()
+  for at, bead in bath.beads {
+    invariant standing.size == at
+    invariant every done in 0..at { standing[done] == is_joined_to_floor(bath, done) }
+
+    stands = touches_floor(bead) or rests_on_marked(bath, at, standing)
+    prove stands == is_joined_to_floor(bath, at)
+    standing.push(stands)
+  }
+
+  standing
+}
+
+// Works down from the platform in the same way.
+fn find_pressed(bath: Bath) -> List<Bool> {
+  claim result.size == bath.beads.size
+  claim every at in 0..result.size { result[at] == is_joined_to_platform(bath, at) }
+
+  var pressed = List.filled(bath.beads.size, false)
+  for at, bead in reverse bath.beads {
+    invariant pressed.size == bath.beads.size
+    invariant every done in at + 1..pressed.size {
+      pressed[done] == is_joined_to_platform(bath, done)
+    }
+
+    is_pressed = touches_platform(bead, bath.platform) or carries_marked(bath, at, pressed)
+    prove is_pressed == is_joined_to_platform(bath, at)
+    pressed[at] = is_pressed
+  }
+
+  pressed
+}
+
+// The beads are in order of height, so these two searches stop at the first that's out of reach.
+fn rests_on_marked(bath: Bath, at: Size, marked: [Bool]) -> Bool {
+  require at < bath.beads.size and at <= marked.size
+  claim result == any lower in 0..at {
+    marked[lower] and rests_on(bath.beads[at], bath.beads[lower])
+  }
+
+  bead = bath.beads[at]
+  for lower in reverse 0..at {
+    invariant every seen in lower + 1..at {
+      not (marked[seen] and rests_on(bead, bath.beads[seen]))
+    }
+
+    if bath.beads[lower].y < bead.y - reach { break }
+    if marked[lower] and rests_on(bead, bath.beads[lower]) { return true }
+  }
+
+  false
+}
+
+fn carries_marked(bath: Bath, at: Size, marked: [Bool]) -> Bool {
+  require at < marked.size and marked.size == bath.beads.size
+  claim result == any upper in at + 1..marked.size {
+    marked[upper] and rests_on(bath.beads[upper], bath.beads[at])
+  }
+
+  bead = bath.beads[at]
+  for upper in at + 1..marked.size {
+    invariant every seen in at + 1..upper {
+      not (marked[seen] and rests_on(bath.beads[seen], bead))
+    }
+
+    if bath.beads[upper].y > bead.y + reach { break }
+    if marked[upper] and rests_on(bath.beads[upper], bead) { return true }
+  }
+
+  false
+}
+
+// ## What bearing weight means
+
+pub spec fn bears_weight(bath: Bath, at: Int) -> Bool {
+  is_joined_to_platform(bath, at) and is_joined_to_floor(bath, at)
+}
+
+spec fn is_joined_to_floor(bath: Bath, at: Int) -> Bool {
+  decreases at
+
+  bead = bath.beads.get(at) else return false
+  touches_floor(bead) or any lower in 0..at {
+    rests_on(bead, bath.beads[lower]) and is_joined_to_floor(bath, lower)
+  }
+}
+
+spec fn is_joined_to_platform(bath: Bath, at: Int) -> Bool {
+  decreases bath.beads.size - at
+
+  bead = bath.beads.get(at) else return false
+  touches_platform(bead, bath.platform) or any upper in at + 1..bath.beads.size {
+    rests_on(bath.beads[upper], bead) and is_joined_to_platform(bath, upper)
+  }
+}
+
+// ## The harm that must never happen
+
+// A level line across the bath that no bead comes near.
+spec fn is_clear_oil(bath: Bath, height: Int) -> Bool {
+  0 <= height <= bath.platform
+    and every bead in bath.beads { bead.y < height - 5500 or bead.y > height + 5500 }
+}
+
+// Nothing is said to bear weight while a layer of clear oil lies between platform and floor.
+pub proof fn no_weight_crosses_clear_oil(bath: Bath, height: Int, at: Size) {
+  require is_clear_oil(bath, height) and at < bath.beads.size
+  claim not bears_weight(bath, at)
+
+  floor_side_stays_below(bath, height, at)
+  platform_side_stays_above(bath, height, at)
+}
+
+proof fn floor_side_stays_below(bath: Bath, height: Int, at: Int) {
+  require is_clear_oil(bath, height) and 0 <= at < bath.beads.size
+  claim if is_joined_to_floor(bath, at) { bath.beads[at].y < height }
+  decreases at
+
+  prove every lower in 0..at {
+    if is_joined_to_floor(bath, lower) { bath.beads[lower].y < height }
+  } by {
+    floor_side_stays_below(bath, height, lower)
+  }
+}
+
+proof fn platform_side_stays_above(bath: Bath, height: Int, at: Int) {
+  require is_clear_oil(bath, height) and 0 <= at < bath.beads.size
+  claim if is_joined_to_platform(bath, at) { bath.beads[at].y > height }
+  decreases bath.beads.size - at
+
+  prove every upper in at + 1..bath.beads.size {
+    if is_joined_to_platform(bath, upper) { bath.beads[upper].y > height }
+  } by {
+    platform_side_stays_above(bath, height, upper)
+  }
+}
