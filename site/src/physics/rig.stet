@@ -1,0 +1,74 @@
+// The bath in motion. Each tick, the solver works out in floats where everything should go, and
+// that's put back into a Bath, which is the only record of where things are.
+import random
+import vectors { vec2 }
+import ../rules/bath { Bath, Bead, Height, bead_count }
+import ./iron { Grain, Vec }
+import ./oil
+import ./solver { Bodies, Drive, gravity, tick_seconds }
+
+// The saucer stands on felt, which passes on this share of a change in force each tick.
+const cushioning = 0.14
+
+pub data Motion { velocity: Vec = Vec.zero(), moment: Vec = Vec.zero(), load: F64 = 0.0 }
+
+// `motions` is indexed by a bead's id. `speed` is the platform's, upward, and `felt` is the force
+// on the cup as a multiple of its weight.
+pub type Rig {
+  pub readonly bath: Bath,
+  pub readonly motions: List<Motion>,
+  pub readonly speed: F64 = 0.0,
+  pub readonly felt: F64 = 1.0,
+  ticks: Size = 0,
+} where motions.size == bead_count
+
+pub fn in_diameters(length: Int) -> F64 { F64(length) / F64(bath.diameter) }
+
+fn in_units(length: F64) -> Int { (length * F64(bath.diameter)).round().to_int_clamped() }
+
+fn as_height(length: F64) -> Height { in_units(length).clamp(bath.stop_height, bath.top_height) }
+
+// Scatters the beads evenly, each somewhere in a cell of its own.
+pub fn Rig.new(seed: Int, platform: F64) -> Rig {
+  (columns, rows) = (30, bead_count / 30)
+  cell = vec2(oil.width / F64(columns), oil.depth / F64(rows))
+  var rng = random.new(seed)
+  places = List.filled_by(bead_count, id => {
+    play = (cell - 1.0) * vec2(rng.float(), rng.float())
+    at = cell * vec2(F64(id % columns), F64(id / columns)) + play + 0.5
+    (in_units(at.x), in_units(at.y))
+  })
+
+  Rig { bath: Bath(places, as_height(platform)), motions: List.filled(bead_count, Motion {}) }
+}
+
+pub fn Rig.platform(self) -> F64 { in_diameters(@bath.platform) }
+
+pub fn center_of(bead: Bead) -> Vec { vec2(in_diameters(bead.x), in_diameters(bead.y)) }
+
+pub fn Rig.step(edit self, drive: Drive) {
+  moved = solver.after_tick(@bodies(drive.churn), drive, F64(@ticks) * tick_seconds)
+  var places = List.filled(bead_count, (0, 0))
+  for k, grain in moved.grains {
+    id = @bath.beads[k].id
+    places[id] = (in_units(grain.at.x), in_units(grain.at.y))
+    @motions[id] = Motion { velocity: grain.velocity, moment: grain.moment, load: grain.load }
+  }
+
+  // The hoist is gentle, so the cup feels only its own weight there.
+  braking = if drive.support is :loose(_) { (moved.speed - @speed) / tick_seconds } else { 0.0 }
+  @felt += (1.0 + braking / gravity - @felt) * cushioning
+  @bath = Bath(places, as_height(moved.platform))
+  @speed = moved.speed
+  @ticks += 1
+}
+
+fn Rig.bodies(self, churn: F64) -> Bodies {
+  grains = @bath.beads.map(bead => {
+    motion = @motions[bead.id]
+    kick = oil.jostle(@ticks * bead_count + bead.id) * (1.0 + 9.0 * churn)
+    Grain { at: center_of(bead), velocity: motion.velocity + kick, moment: motion.moment }
+  })
+
+  Bodies { grains, platform: @platform(), speed: @speed }
+}
