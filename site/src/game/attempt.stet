@@ -1,0 +1,58 @@
+// One run through the drawing, which is the only way that the magnet is ever switched on.
+import ../physics/oil
+import ../physics/rig { Rig }
+import ../physics/solver { Drive, Support }
+import ../rules/battery { Battery }
+import ../rules/plan { Plan }
+import ../rules/trace { Sample, Trace }
+import ./cups { Cup }
+
+// The hoist lets go at this tick, so the magnet has a head start.
+pub const release_tick = 30
+
+// In a rehearsal, the magnet follows the drawing but the hoist never lets go.
+pub type Attempt {
+  pub readonly cup: Cup,
+  pub readonly is_rehearsal: Bool,
+  pub readonly battery: Battery,
+  pub readonly trace: Trace,
+}
+  // The battery has paid for exactly what the magnet has done.
+  claim @battery.spent == @trace.samples.sum(sample => Int(sample.strength))
+
+pub fn Attempt.new(cup: Cup, is_rehearsal: Bool = false) -> Attempt {
+  Attempt { cup, is_rehearsal, battery: Battery(cup.battery), trace: Trace(cup.limit) }
+}
+
+pub fn Attempt.ticks(self) -> Size { @trace.samples.size }
+
+pub fn Attempt.step(edit self, edit rig: Rig, plan: Plan) {
+  require @trace.verdict() is none
+
+  // The beads feel the strength that was just paid for, and for one tick only.
+  claim before Rig.step(_, drive) { last Battery.pay(_, _) returned drive.strength }
+  claim Rig.step.calls.size == 1
+  claim @battery.spent
+    == old @battery.spent + min(plan.strength_at(old @ticks()), old @battery.charge)
+
+  support = @support()
+  strength = @battery.pay(plan.strength_at(@ticks()))
+  rig.step(Drive { strength, support })
+  force = (rig.felt * 100.0).round().to_int_clamped()
+  @trace.record(Sample { strength, force, platform: rig.bath.platform })
+}
+
+pub fn Attempt.support(self) -> Support {
+  if @is_rehearsal or @ticks() < release_tick {
+    :hoisted(start_height(@cup))
+  } else {
+    :loose(@cup.mass)
+  }
+}
+
+pub fn start_height(cup: Cup) -> F64 { oil.depth + cup.drop }
+
+// When the platform meets the oil.
+pub fn splash_tick(cup: Cup) -> Int {
+  release_tick + ((2.0 * cup.drop / solver.gravity).sqrt() / solver.tick_seconds).to_int_clamped()
+}

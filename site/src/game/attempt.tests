@@ -1,0 +1,31 @@
+fn played(cup: Cup, plan: Plan, seed: Int = 1, is_rehearsal: Bool = false) -> Attempt {
+  var attempt = Attempt(cup, is_rehearsal), rig = Rig(seed, start_height(cup))
+  while attempt.trace.verdict() is none { attempt.step(edit rig, plan) }
+  attempt
+}
+
+test "too soft a catch hits bottom" {
+  expect played(:canteen, Plan.steady(each(0, 2))).trace.verdict() == :bottomed
+}
+
+test "too stiff a catch breaks the cup" {
+  expect played(:canteen, Plan.steady(20)).trace.verdict() == :shattered
+}
+
+test "in between, the cup is caught, for exactly what the drawing costs" {
+  attempt = played(:canteen, Plan.steady(9))
+  expect attempt.trace.verdict() == :caught
+  expect attempt.battery.spent == 9 * 360
+}
+
+test "the magnet goes off when the battery runs flat, in a rehearsal too" {
+  samples = played(:canteen, Plan.steady(19), is_rehearsal: true).trace.samples
+  expect samples[209..213].map(sample => sample.strength) == [19, 10, 0, 0]
+  expect samples.all(sample => sample.platform == samples[0].platform)
+}
+
+test "the platform meets the oil when the chart says that it will" {
+  cup = each(Cup.canteen, Cup.willow)
+  samples = played(cup, Plan.steady(0)).trace.samples
+  expect samples.find_where(sample => sample.platform < 320_000) == splash_tick(cup)
+}
