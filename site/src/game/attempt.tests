@@ -5,7 +5,7 @@ fn played(cup: Cup, plan: Plan, seed: Int = 1, is_rehearsal: Bool = false) -> At
 }
 
 test "too soft a catch hits bottom" {
-  expect played(:canteen, Plan.steady(each(0, 2))).trace.verdict() == :bottomed
+  expect played(:canteen, Plan.steady(each(0, 2, 5))).trace.verdict() == :bottomed
 }
 
 test "too stiff a catch breaks the cup" {

@@ -7,11 +7,11 @@ pub type Vec = vectors.Vec2<F64>
 // Beads that are farther apart than this ignore each other.
 pub const range = 3.5
 
-const attraction = 500.0
-const stiffness = 110_000.0
-const damping = 60.0
+const attraction = 1100.0
+const stiffness = 220_000.0
+const damping = 110.0
 const friction = 0.25
-const grip = 120.0
+const grip = 200.0
 
 // Each bead is magnetized by its neighbors as well as by the magnet. That's what makes a chain bow
 // like a rod, where it would otherwise crumple into a zigzag.

@@ -32,6 +32,9 @@ fn eddy_row(at: Vec, count: F64) -> Vec {
   vec2(across.sin() * up.cos(), -across.cos() * up.sin() * count * depth / width)
 }
 
+// How hard the oil's surface pushes down on a bead that nears it.
+pub fn surface_tension(height: F64) -> F64 { 250.0 * max(height - depth + 1.8, 0.0).powi(3) }
+
 // A small random kick, which keeps loose beads trembling and stops a column from balancing forever.
 pub fn jostle(seed: Int) -> Vec {
   vec2(F64(shading.random(2 * seed)), F64(shading.random(2 * seed + 1))) - 0.5

@@ -8,7 +8,7 @@ import ./oil
 import ./solver { Bodies, Drive, gravity, tick_seconds }
 
 // The saucer stands on felt, which passes on this share of a change in force each tick.
-const cushioning = 0.14
+const cushioning = 0.09
 
 pub data Motion { velocity: Vec = Vec.zero(), moment: Vec = Vec.zero(), load: F64 = 0.0 }
 

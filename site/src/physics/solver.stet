@@ -12,7 +12,7 @@ pub const gravity = 6.0
 pub const tick_seconds = 1.0 / F64(ticks_per_second)
 
 // Iron is stiff, so a tick takes several small steps.
-const steps_per_tick = 12
+const steps_per_tick = 18
 const step_seconds = tick_seconds / F64(steps_per_tick)
 
 // No bead goes far enough in one tick to meet one that wasn't listed as its neighbor.
@@ -42,9 +42,7 @@ export fn after_tick(take bodies: Bodies, drive: Drive, seconds: F64) -> Bodies 
 
   flows = bodies.grains.map(grain => current.velocity_at(grain.at))
   pairs = neighbors(bodies.grains)
-
-  // Forces go by the square of the field, so this makes them go by the strength that's paid for.
-  field = (F64(drive.strength) / F64(full_strength)).sqrt()
+  field = F64(drive.strength) / F64(full_strength)
   for _ in 0..steps_per_tick {
     for edit grain in bodies.grains { grain.forget_forces() }
     for (first, second) in pairs {
@@ -72,14 +70,14 @@ fn neighbors(grains: [Grain]) -> List<(Size, Size)> {
   pairs
 }
 
-// Returns how hard the beads push up on whatever is over them.
+// Returns how hard the beads push up on the platform.
 fn Bodies.press_on_walls(edit self) -> F64 {
-  (lid, lid_speed) = if @platform < oil.depth { (@platform, @speed) } else { (oil.depth, 0.0) }
   var lift = 0.0
   for edit grain in @grains {
-    from_lid = grain.steel_force(lid - grain.at.y, vec2(0.0, -1.0), lid_speed)
-    lift -= from_lid.y
-    grain.force += from_lid
+    from_platform = grain.steel_force(@platform - grain.at.y, vec2(0.0, -1.0), @speed)
+    lift -= from_platform.y
+    if @platform >= oil.depth { grain.force.y -= oil.surface_tension(grain.at.y) }
+    grain.force += from_platform
       + grain.steel_force(grain.at.y, vec2(0.0, 1.0), 0.0)
       + grain.glass_force(grain.at.x, vec2(1.0, 0.0))
       + grain.glass_force(oil.width - grain.at.x, vec2(-1.0, 0.0))
