@@ -1,5 +1,5 @@
-fn played(cup: Cup, plan: Plan, seed: Int = 1, is_rehearsal: Bool = false) -> Attempt {
-  var attempt = Attempt(cup, is_rehearsal), rig = Rig(seed, start_height(cup))
+fn played(cup: Cup, plan: Plan, is_rehearsal: Bool = false) -> Attempt {
+  var attempt = Attempt(cup, is_rehearsal), rig = Rig(start_height(cup))
   while attempt.trace.verdict() is none { attempt.step(edit rig, plan) }
   attempt
 }

@@ -3,10 +3,10 @@
 // `drop` is how far above the oil the platform starts, in beads, and `mass` is in beads too.
 // `limit` is the greatest force that the cup survives, in hundredths of its weight.
 pub table Cup | title: Str | drop: F64 | mass: F64 | limit: Int | battery: Size {
-  canteen     | "Canteen"  | 6.0       | 1800.0    | 240        | 4000
-  willow      | "Willow"   | 11.0      | 1800.0    | 240        | 4000
-  rosebud     | "Rosebud"  | 5.0       | 2400.0    | 240        | 4000
-  celadon     | "Celadon"  | 8.0       | 900.0     | 240        | 4000
-  imperial    | "Imperial" | 6.0       | 1800.0    | 240        | 4000
-  kintsugi    | "Kintsugi" | 12.0      | 2800.0    | 240        | 4000
+  canteen     | "Canteen"  | 6.0       | 1800.0    | 260        | 4000
+  willow      | "Willow"   | 11.0      | 1800.0    | 230        | 2400
+  rosebud     | "Rosebud"  | 5.0       | 2400.0    | 200        | 2800
+  celadon     | "Celadon"  | 8.0       | 900.0     | 210        | 1700
+  imperial    | "Imperial" | 6.0       | 1800.0    | 220        | 2800
+  kintsugi    | "Kintsugi" | 12.0      | 2800.0    | 220        | 2600
 }

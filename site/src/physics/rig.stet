@@ -28,18 +28,40 @@ fn in_units(length: F64) -> Int { (length * F64(bath.diameter)).round().to_int_c
 
 fn as_height(length: F64) -> Height { in_units(length).clamp(bath.stop_height, bath.top_height) }
 
-// Scatters the beads evenly, each somewhere in a cell of its own.
-pub fn Rig.new(seed: Int, platform: F64) -> Rig {
-  (columns, rows) = (30, bead_count / 30)
-  cell = vec2(oil.width / F64(columns), oil.depth / F64(rows))
-  var rng = random.new(seed)
-  places = List.filled_by(bead_count, id => {
-    play = (cell - 1.0) * vec2(rng.float(), rng.float())
-    at = cell * vec2(F64(id % columns), F64(id / columns)) + play + 0.5
-    (in_units(at.x), in_units(at.y))
-  })
+const homes_per_row = 30
 
-  Rig { bath: Bath(places, as_height(platform)), motions: List.filled(bead_count, Motion {}) }
+// Every try starts with a bead on each of these places, so one drawing always gives one result.
+const homes: List<Vec> = scattered()
+
+// The places are even but irregular, since each is somewhere in a cell of its own.
+fn scattered() -> List<Vec> {
+  cell = vec2(oil.width / F64(homes_per_row), (oil.depth - 0.6) / F64(bead_count / homes_per_row))
+  var rng = random.new(3)
+  List.filled_by(bead_count, k => {
+    play = (cell - 1.0) * vec2(rng.float(), rng.float())
+    cell * vec2(F64(k % homes_per_row), F64(k / homes_per_row)) + play + 0.5
+  })
+}
+
+fn as_place(at: Vec) -> (Int, Int) { (in_units(at.x), in_units(at.y)) }
+
+fn at_rest(places: [(Int, Int)], platform: Height) -> Rig {
+  Rig { bath: Bath(places, platform), motions: List.filled(bead_count, Motion {}) }
+}
+
+pub fn Rig.new(platform: F64) -> Rig { at_rest(homes.map(as_place), as_height(platform)) }
+
+// Moves each bead a share of the way to a home near it, and stills it.
+pub fn Rig.settle(edit self, share: F64) {
+  var places = List.filled(bead_count, (0, 0))
+  for start in 0..bead_count by homes_per_row {
+    row = @bath.beads[start..start + homes_per_row].sorted_by(bead => bead.x)
+    for k, bead in row {
+      places[bead.id] = as_place(homes[start + k].mix(center_of(bead), 1.0 - share))
+    }
+  }
+
+  self = at_rest(places, @bath.platform)
 }
 
 pub fn Rig.platform(self) -> F64 { in_diameters(@bath.platform) }
@@ -66,7 +88,7 @@ pub fn Rig.step(edit self, drive: Drive) {
 fn Rig.bodies(self, churn: F64) -> Bodies {
   grains = @bath.beads.map(bead => {
     motion = @motions[bead.id]
-    kick = oil.jostle(@ticks * bead_count + bead.id) * (1.0 + 9.0 * churn)
+    kick = oil.jostle(@ticks * bath.width + bead.x) * (1.0 + 9.0 * churn)
     Grain { at: center_of(bead), velocity: motion.velocity + kick, moment: motion.moment }
   })
 

@@ -15,7 +15,7 @@ fn stacked_count(rig: Rig) -> Int {
 }
 
 test "the magnet stacks loose beads, and mixing scatters them again" {
-  var rig = Rig(1, 40.0)
+  var rig = Rig(40.0)
   run(edit rig, 10, Drive { support: :hoisted(40.0) })
   expect stacked_count(rig) < 20
   run(edit rig, 50, Drive { strength: 12, support: :hoisted(40.0) })
@@ -25,16 +25,31 @@ test "the magnet stacks loose beads, and mixing scatters them again" {
 }
 
 test "a falling cup feels no weight" {
-  var rig = Rig(1, 40.0)
+  var rig = Rig(40.0)
   run(edit rig, 60, Drive { support: :loose(1800.0) })
   expect (rig.platform() - 37.0).abs() < 0.05 and rig.felt.abs() < 0.01
 }
 
 test "columns hold the platform up until the magnet is switched off" {
-  var rig = Rig(1, 32.0)
+  var rig = Rig(32.0)
   run(edit rig, 180, Drive { strength: 14, support: :loose(1800.0) })
   expect rig.platform() > 24.0 and rig.speed.abs() < 1.0 and bearing_count(rig) > 100
   expect (rig.felt - 1.0).abs() < 0.3
   run(edit rig, 220, Drive { support: :loose(1800.0) })
   expect rig.bath.platform == bath.stop_height
+}
+
+test "once the beads have settled, they do just what they did the first time" {
+  drive = Drive { strength: 12, support: :loose(1800.0) }
+  var first = Rig(33.0)
+  run(edit first, 90, drive)
+  var second = copy first
+  for _ in 0..60 {
+    second.step(Drive { support: :hoisted(min(second.platform() + 0.2, 33.0)), churn: 1.0 })
+  }
+
+  second.settle(1.0)
+  run(edit second, 90, drive)
+  expect second.bath.beads.map(center_of) == first.bath.beads.map(center_of)
+  expect second.felt == first.felt
 }

@@ -57,6 +57,7 @@ pub fn Bath.new(places: [(Int, Int)], platform: Height) -> Bath {
     })
   }
 
-  beads.sort_by(bead => bead.y)
+  // Ties go by x, so that the order depends on where the beads are, and not on which is which.
+  beads.sort_by(bead => bead.y * width + bead.x)
   Bath { beads, platform }
 }
