@@ -1,0 +1,87 @@
+// The round of play: run the drawing, show how it ended, mix the bath, and run it again.
+import ../physics/rig { Rig }
+import ../physics/solver { Drive, Support }
+import ../rules/battery { Strength }
+import ../rules/plan { Plan }
+import ../rules/trace { Verdict }
+import ./attempt { Attempt, start_height }
+import ./cups { Cup }
+
+const ticks_to_show_ending = 170
+const least_mixing_ticks = 30
+const settling_ticks = 20
+
+pub type Phase = running | ended(Verdict) | mixing | settling
+
+// Until a drop is asked for, the bench rehearses the drawing over and over.
+pub type Bench {
+  pub plan: Plan,
+  pub readonly rig: Rig,
+  pub readonly attempt: Attempt,
+  pub readonly phase: Phase = :running,
+  pub readonly phase_ticks: Size = 0,
+}
+
+pub fn Bench.new(cup: Cup, take plan: Plan, is_rehearsal: Bool = false) -> Bench {
+  Bench { plan, rig: Rig(start_height(cup)), attempt: Attempt(cup, is_rehearsal) }
+}
+
+pub fn Bench.cup(self) -> Cup { @attempt.cup }
+
+// Gives up whatever is going on, and gets ready for a drop or a rehearsal with this cup.
+pub fn Bench.start_over(edit self, cup: Cup, is_rehearsal: Bool = false) {
+  @attempt = Attempt(cup, is_rehearsal)
+  @enter(:mixing)
+}
+
+// The strength that the magnet had in the last tick.
+pub fn Bench.strength(self) -> Strength {
+  if @phase is :running { @attempt.trace.samples.last()?.strength else 0 } else { 0 }
+}
+
+// After a catch the hoist takes the weight, and after a mishap the platform is left to sink.
+pub fn Bench.support(self) -> Support {
+  match @phase {
+    :running | :ended(:shattered) | :ended(:bottomed) => @attempt.support()
+    :ended(:caught) | :settling => :hoisted(@rig.platform())
+    :mixing => :hoisted(eased_toward(@rig.platform(), start_height(@cup())))
+  }
+}
+
+fn eased_toward(from: F64, goal: F64) -> F64 {
+  stride = ((goal - from).abs() * 0.12).clamp(0.04, 0.4)
+  goal.clamp(from - stride, from + stride)
+}
+
+pub fn Bench.step(edit self) {
+  @phase_ticks += 1
+  match @phase {
+    :running => @run()
+    :ended(_) => {
+      @rig.step(Drive { support: @support() })
+      if @phase_ticks == ticks_to_show_ending { @start_over(@cup(), is_rehearsal: true) }
+    }
+    :mixing => {
+      @rig.step(Drive { support: @support(), churn: min(F64(@phase_ticks) / 10.0, 1.0) })
+      if @phase_ticks >= least_mixing_ticks and @rig.platform() == start_height(@cup()) {
+        @enter(:settling)
+      }
+    }
+    :settling => {
+      @rig.settle((F64(@phase_ticks) / F64(settling_ticks)).powi(2))
+      if @phase_ticks == settling_ticks { @enter(:running) }
+    }
+  }
+}
+
+fn Bench.run(edit self) {
+  @attempt.step(edit @rig, @plan)
+  verdict = @attempt.trace.verdict() else return
+  if @attempt.is_rehearsal {
+    @start_over(@cup(), is_rehearsal: true)
+  } else {
+    @enter(:ended(verdict))
+  }
+}
+
+fn Bench.enter(edit self, phase: Phase) { (@phase, @phase_ticks) = (phase, 0) }

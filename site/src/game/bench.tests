@@ -1,0 +1,34 @@
+fn finish_phase(edit bench: Bench) -> Phase {
+  phase = bench.phase
+  for _ in 0..400 {
+    if bench.phase == phase { bench.step() }
+  }
+
+  bench.phase
+}
+
+test "after a try, the bench resets itself and rehearses without dropping the cup" {
+  var bench = Bench(:canteen, Plan.steady(3))
+  expect List.filled_by(4, _ => finish_phase(edit bench))
+    == [:ended(:bottomed), :mixing, :settling, :running]
+  expect bench.attempt.is_rehearsal and bench.attempt.battery.charge == 4000
+  expect finish_phase(edit bench) == :mixing
+  expect bench.rig.platform() == 38.0
+}
+
+test "a try goes the same way, whatever it interrupts" {
+  var fresh = Bench(:rosebud, Plan.steady(7)), used = Bench(:kintsugi, Plan.steady(7))
+  for _ in 0..each(5, 250) { used.step() }
+  used.start_over(:rosebud)
+  for _ in 0..3 { _ = finish_phase(edit used) }
+  _ = finish_phase(edit fresh)
+  expect used.attempt.trace == fresh.attempt.trace
+}
+
+test "the magnet is off once a try has ended" {
+  var bench = Bench(:canteen, Plan.steady(20))
+  bench.step()
+  expect bench.strength() == 20
+  expect finish_phase(edit bench) == :ended(:shattered)
+  expect bench.strength() == 0
+}
