@@ -1,0 +1,60 @@
+import shading { Vec2, vec2 }
+import test_tabs { BrowserTab, TestColor, css, open_blank_tab, open_tab, wait }
+import ./scene/beads
+
+with test_tabs
+
+// Drawing in software is slow, so it's only switched on for the frames that a test looks at.
+fn open_world() -> BrowserTab {
+  tab = open_blank_tab()
+  tab.add_gpu()
+  tab.resize(1200, 720)
+  tab.visit("/")
+  tab.set_gpu_drawing(false)
+  tab
+}
+
+fn look_after(tab: BrowserTab, time: Duration) {
+  wait(time)
+  tab.set_gpu_drawing(true)
+  wait(34ms)
+  tab.set_gpu_drawing(false)
+}
+
+fn on_canvas(tab: BrowserTab, at: Vec2) -> (F64, F64) {
+  box = tab.bounding_box(css("canvas"))
+  size = vec2(F32(box.width), F32(box.height))
+  camera = scene.camera_for(size)
+  pixel = (at - camera.top_left) / camera.size * size
+  (F64(pixel.x), F64(pixel.y))
+}
+
+// The color at a place in the world.
+fn seen_at(tab: BrowserTab, x: F32, y: F32) -> TestColor {
+  (left, top) = on_canvas(tab, vec2(x, y))
+  tab.color_at(css("canvas"), left, top)
+}
+
+fn is_gold(color: TestColor) -> Bool { color.r > 140 and color.r > color.g > color.b }
+
+fn is_blue(color: TestColor) -> Bool { color.b > 120 and color.b > color.r + 15 }
+
+test "each bead is drawn where it is, and in gold only if it bears weight" {
+  set_time_limit(120s)
+  tab = open_world()
+  look_after(tab, 3s)
+
+  // The same try, run outside the page.
+  var twin = Bench(:canteen, Plan.steady(8))
+  for _ in 0..182 { twin.step() }
+  looks = beads.looks(twin.rig)
+  (bearing, idle) =
+    (looks.filter(look => look.is_bearing), looks.filter(look => not look.is_bearing))
+  expect bearing.size > 100 and idle.size > 50
+  expect bearing.chunks(20).all(some_of => is_gold(seen_at(tab, some_of[0].at.x, some_of[0].at.y)))
+  expect idle.chunks(10).all(some_of => is_blue(seen_at(tab, some_of[0].at.x, some_of[0].at.y)))
+}
+
+test "a browser with no GPU is told so" {
+  expect open_tab("/").is_visible("This page needs WebGPU.")
+}

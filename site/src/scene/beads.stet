@@ -1,0 +1,59 @@
+// The beads are gray when they're loose, blue when they're magnetized, and gold when they bear
+// weight.
+import gpu
+import graphics { RenderPass }
+import shading { Quad, Rgb, Vec2, Vec3, rgb, saturate, sqrt, vec2, vec3, white }
+import ../physics/rig { Rig, center_of }
+import ../rules/bath { bead_count }
+import ../rules/columns { bears_weight, find_bearing }
+import ./paint { brush_at, circle, magnet_blue, weight_gold }
+
+// A bead that's squeezed this hard is white hot.
+const heaviest_load = 3200.0
+
+// `magnetism` and `strain` run from 0 to 1.
+pub data Look { at: Vec2, is_bearing: Bool, magnetism: F32, strain: F32 }
+
+pub fn looks(rig: Rig) -> List<Look> {
+  claim result.size == bead_count
+  claim every at in 0..bead_count { result[at].is_bearing == bears_weight(rig.bath, at) }
+
+  bearing = find_bearing(rig.bath)
+  List.filled_by(bead_count, at => {
+    bead = rig.bath.beads[at]
+    motion = rig.motions[bead.id]
+    Look {
+      at: center_of(bead).to_f32(),
+      is_bearing: bearing[at],
+      magnetism: saturate(F32(motion.moment.length() * 0.9)),
+      strain: saturate(F32(motion.load / heaviest_load)),
+    }
+  })
+}
+
+pub fn draw(edit pass: RenderPass, beads: [Look]) {
+  pass.draw_quads(
+    gpu.Buffer.of(beads),
+    :alpha,
+    bead => Quad.square(bead.at, 0.7),
+    (pixel, bead) => {
+      brush = brush_at(pixel)
+      bead.color((brush.at - bead.at) / 0.52)
+        .with_alpha(brush.coverage(circle(brush.at, bead.at, 0.52)))
+    },
+  )
+}
+
+// `offset` is measured from the bead's center, in radii.
+fn Look.color(self, offset: Vec2) -> Rgb {
+  normal = Vec3.of(offset, sqrt(max(1 - offset.length_squared(), 0)))
+  facing = saturate(normal.dot(vec3(-0.42, 0.6, 0.68)))
+  shine = white * (facing.powi(18) * 0.7)
+  if @is_bearing {
+    heat = weight_gold * (0.6 + 1.6 * @strain) + rgb(1, 0.9, 0.6) * (@strain * @strain * 1.2)
+    return heat * (0.25 + 0.45 * normal.z + 0.3 * facing) + shine
+  }
+
+  iron = rgb(0.3, 0.33, 0.36).mix(magnet_blue * 0.8, @magnetism)
+  iron * (0.16 + 0.8 * facing + 0.4 * saturate(-offset.y - 0.4)) + shine
+}
