@@ -6,7 +6,7 @@ import site
 import ./game/bench { Bench }
 import ./physics/solver { tick_seconds }
 import ./rules/plan { Plan }
-import ./scene/scene
+import ./scene/scene { Scene }
 
 const config = site.Config { wasm: ["site/src/physics/solver"] }
 
@@ -30,6 +30,7 @@ task find_gpu {
 task play {
   run while @has_gpu == true and @screen is some(canvas)
 
+  var scenery = Scene()
   var last_frame = await Window.next_frame(), unspent = tick_seconds / 4.0
   loop {
     now = await Window.next_frame()
@@ -39,11 +40,12 @@ task play {
     last_frame = now
     while unspent >= tick_seconds {
       @world.step()
+      scenery.step(@world)
       unspent -= tick_seconds
     }
 
     graphics.resize_to_display(canvas)
-    scene.draw(canvas, @world)
+    scenery.draw(canvas, @world)
   }
 }
 

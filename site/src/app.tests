@@ -55,6 +55,28 @@ test "each bead is drawn where it is, and in gold only if it bears weight" {
   expect idle.chunks(10).all(some_of => is_blue(seen_at(tab, some_of[0].at.x, some_of[0].at.y)))
 }
 
+fn is_red(color: TestColor) -> Bool { color.r > 150 and color.r > 2 * color.g }
+
+test "the oil is in its tank, on a table, in front of a wall" {
+  set_time_limit(120s)
+  tab = open_world()
+  look_after(tab, 5s)
+  (wall, wood, oil) = (seen_at(tab, 8, 50), seen_at(tab, -7, -10), seen_at(tab, 8, 29))
+  expect wall.r > wall.g + 20 and wall.b > wall.g - 5
+  expect wood.r > wood.g > wood.b
+  expect oil.g > oil.r + 15 and oil.g < 110
+  expect is_red(seen_at(tab, 0.35, 13.2)) and is_red(seen_at(tab, 55.65, 13.2))
+}
+
+test "the coils glow only while the magnet is on" {
+  set_time_limit(120s)
+  tab = open_world()
+  look_after(tab, 1s)
+  expect seen_at(tab, 11.2, -4).b > 80
+  look_after(tab, 6s)
+  expect seen_at(tab, 11.2, -4).b < 45
+}
+
 test "a browser with no GPU is told so" {
   expect open_tab("/").is_visible("This page needs WebGPU.")
 }

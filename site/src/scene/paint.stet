@@ -30,7 +30,12 @@ pub fn Brush.fill(edit self, distance: F32, color: Rgb, opacity: F32 = 1) {
 pub fn Brush.glow(edit self, light: Rgb) { @color += light.with_alpha(0) }
 
 // Runs a painter for each pixel of a rectangle.
-pub inline fn paint(edit pass: RenderPass, low: Vec2, high: Vec2, painter: pure fn(edit Brush)) {
+pub inline fn paint_area(
+  edit pass: RenderPass,
+  low: Vec2,
+  high: Vec2,
+  painter: pure fn(edit Brush),
+) {
   pass.draw_quads(
     gpu.Buffer.of([Quad.rectangle((low + high) / 2, high - low, 0)]),
     :premultiplied,

@@ -1,29 +1,62 @@
-// Draws the bench, from back to front.
+// Draws the bench, from back to front. What's kept here is only for show, and the bench never reads
+// it.
 import browser
-import graphics { Frame }
-import shading { Camera2d, Vec2, rgb, vec2 }
+import graphics { Frame, RenderPass }
+import shading { Camera2d, Vec2, mix, transparent, vec2 }
 import ../game/bench { Bench }
+import ../physics/oil
+import ../physics/solver { tick_seconds }
+import ../rules/battery { full_strength }
 import ./beads
 import ./film
+import ./room
+import ./tank { Tank }
+
+// An F32 would soon be too coarse for the waves, so their clock starts again each hour.
+const clock_period = 3600 * 60
+
+pub type Scene { tank: Tank = Tank {}, ticks: Int = 0 }
+
+pub fn Scene.new() -> Scene { Scene {} }
+
+// Follows the bench through one tick.
+pub fn Scene.step(edit self, bench: Bench) {
+  @ticks += 1
+  @tank.seconds = F32(F64(@ticks % clock_period) * tick_seconds)
+  @tank.field = mix(@tank.field, F32(bench.strength()) / F32(full_strength), 0.3)
+  is_crossing = (bench.rig.platform() - oil.depth + 0.7).abs() < 0.7
+  stirring = if is_crossing {
+    min(bench.rig.speed.abs() * 0.008, 0.09)
+  } else if bench.phase is :mixing {
+    0.006
+  } else {
+    0.0
+  }
+
+  @tank.slosh = @tank.slosh * 0.98 + F32(stirring)
+}
 
 // The part of the world that a canvas of this size shows. A narrow one sees little but the bath.
 pub fn camera_for(size: Vec2) -> Camera2d {
   seen = size * max(64 / max(size.x, 1), 80 / max(size.y, 1))
-  Camera2d { top_left: vec2(28 - seen.x / 2, 27 + seen.y / 2), size: vec2(seen.x, -seen.y) }
+  Camera2d { top_left: vec2(28 - seen.x / 2, seen.y - 13), size: vec2(seen.x, -seen.y) }
 }
 
-pub fn draw(canvas: HTMLCanvasElement, bench: Bench) {
+pub fn Scene.draw(self, canvas: HTMLCanvasElement, bench: Bench) {
   var frame = Frame(canvas)
   camera = camera_for(vec2(F32(frame.width), F32(frame.height)))
-  light = frame.render_to_texture(
-    frame.width,
-    frame.height,
-    rgb(0, 0.02, 0.03).opaque(),
-    (edit pass) => {
-      pass.camera = camera
-      beads.draw(edit pass, beads.looks(bench.rig))
-    },
-  )
+  light = frame.render_to_texture(frame.width, frame.height, transparent, (edit pass) => {
+    pass.camera = camera
+    @draw_parts(edit pass, bench)
+  })
 
   film.develop(frame, light)
+}
+
+fn Scene.draw_parts(self, edit pass: RenderPass, bench: Bench) {
+  height = F32(bench.rig.platform())
+  room.draw(edit pass, @tank.field)
+  @tank.draw_back(edit pass)
+  beads.draw(edit pass, beads.looks(bench.rig))
+  @tank.draw_front(edit pass, height)
 }
