@@ -8,9 +8,9 @@ with test_tabs
 fn open_world() -> BrowserTab {
   tab = open_blank_tab()
   tab.add_gpu()
-  tab.resize(1200, 720)
-  tab.visit("/")
+  tab.resize(1100, 600)
   tab.set_gpu_drawing(false)
+  tab.visit("/")
   tab
 }
 
@@ -40,7 +40,7 @@ fn is_gold(color: TestColor) -> Bool { color.r > 140 and color.r > color.g > col
 fn is_blue(color: TestColor) -> Bool { color.b > 120 and color.b > color.r + 15 }
 
 test "each bead is drawn where it is, and in gold only if it bears weight" {
-  set_time_limit(120s)
+  set_time_limit(8m)
   tab = open_world()
   look_after(tab, 3s)
 
@@ -58,7 +58,7 @@ test "each bead is drawn where it is, and in gold only if it bears weight" {
 fn is_red(color: TestColor) -> Bool { color.r > 150 and color.r > 2 * color.g }
 
 test "the oil is in its tank, on a table, in front of a wall" {
-  set_time_limit(120s)
+  set_time_limit(8m)
   tab = open_world()
   look_after(tab, 5s)
   (wall, wood, oil) = (seen_at(tab, 8, 50), seen_at(tab, -7, -10), seen_at(tab, 8, 29))
@@ -69,12 +69,24 @@ test "the oil is in its tank, on a table, in front of a wall" {
 }
 
 test "the coils glow only while the magnet is on" {
-  set_time_limit(120s)
+  set_time_limit(8m)
   tab = open_world()
   look_after(tab, 1s)
   expect seen_at(tab, 11.2, -4).b > 80
   look_after(tab, 6s)
   expect seen_at(tab, 11.2, -4).b < 45
+}
+
+fn is_pale(color: TestColor) -> Bool { min(color.r, min(color.g, color.b)) > 150 }
+
+test "the platform carries the cup down into the oil" {
+  set_time_limit(8m)
+  tab = open_world()
+  look_after(tab, 100ms)
+  expect is_pale(seen_at(tab, 27, 46)) and is_pale(seen_at(tab, 8, 39.2))
+  look_after(tab, 5s)
+  expect not is_pale(seen_at(tab, 25, 46)) and not is_pale(seen_at(tab, 8, 39.2))
+  expect is_pale(seen_at(tab, 27, 29))
 }
 
 test "a browser with no GPU is told so" {

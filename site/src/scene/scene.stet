@@ -9,13 +9,14 @@ import ../physics/solver { tick_seconds }
 import ../rules/battery { full_strength }
 import ./beads
 import ./film
+import ./platform { Platform }
 import ./room
 import ./tank { Tank }
 
 // An F32 would soon be too coarse for the waves, so their clock starts again each hour.
 const clock_period = 3600 * 60
 
-pub type Scene { tank: Tank = Tank {}, ticks: Int = 0 }
+pub type Scene { tank: Tank = Tank {}, slack: F32 = 0, ticks: Int = 0 }
 
 pub fn Scene.new() -> Scene { Scene {} }
 
@@ -24,6 +25,7 @@ pub fn Scene.step(edit self, bench: Bench) {
   @ticks += 1
   @tank.seconds = F32(F64(@ticks % clock_period) * tick_seconds)
   @tank.field = mix(@tank.field, F32(bench.strength()) / F32(full_strength), 0.3)
+  @slack = mix(@slack, if bench.support() is :loose(_) { 1 } else { 0 }, 0.12)
   is_crossing = (bench.rig.platform() - oil.depth + 0.7).abs() < 0.7
   stirring = if is_crossing {
     min(bench.rig.speed.abs() * 0.008, 0.09)
@@ -55,8 +57,12 @@ pub fn Scene.draw(self, canvas: HTMLCanvasElement, bench: Bench) {
 
 fn Scene.draw_parts(self, edit pass: RenderPass, bench: Bench) {
   height = F32(bench.rig.platform())
+  carrier = Platform { height, slack: @slack, seconds: @tank.seconds }
   room.draw(edit pass, @tank.field)
   @tank.draw_back(edit pass)
   beads.draw(edit pass, beads.looks(bench.rig))
+  carrier.draw_back(edit pass, bench.cup())
+  carrier.draw_cup(edit pass, bench.cup())
+  carrier.draw_front(edit pass)
   @tank.draw_front(edit pass, height)
 }
