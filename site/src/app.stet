@@ -3,16 +3,15 @@ import browser
 import gpu
 import graphics
 import site
-import ./game/bench { Bench }
+import ./panel/panel { Panel }
 import ./physics/solver { tick_seconds }
-import ./rules/plan { Plan }
 import ./scene/scene { Scene }
+import ./session
 
 const config = site.Config { wasm: ["site/src/physics/solver"] }
 
 var screen: HTMLCanvasElement? = none
 var has_gpu: Bool? = none
-var world = Bench(:canteen, Plan.steady(8))
 
 // A browser may take its GPU away, as after a long sleep, and then have none for a while.
 task find_gpu {
@@ -39,23 +38,26 @@ task play {
     unspent = min(unspent + (now - last_frame) / 1000.0, 4.25 * tick_seconds)
     last_frame = now
     while unspent >= tick_seconds {
-      @world.step()
-      scenery.step(@world)
+      session.step()
+      scenery.step(session.world)
       unspent -= tick_seconds
     }
 
     graphics.resize_to_display(canvas)
-    scenery.draw(canvas, @world)
+    scenery.draw(canvas, session.world)
   }
 }
 
 view Page() {
-  <main>
-    <canvas
-      role="img"
-      aria-label="A teacup on a platform, over a bath of oil and iron beads."
-      on.mount={@screen = element}
-    ></canvas>
-    if @has_gpu == false { <p>"This page needs WebGPU."</p> }
+  <main class="dark">
+    <div class="stage">
+      <canvas
+        role="img"
+        aria-label="A teacup on a platform, over a bath of oil and iron beads."
+        on.mount={@screen = element}
+      ></canvas>
+      if @has_gpu == false { <p class="alert">"This page needs WebGPU."</p> }
+    </div>
+    <Panel/>
   </main>
 }

@@ -1,5 +1,7 @@
 import shading { Vec2, vec2 }
 import test_tabs { BrowserTab, TestColor, css, open_blank_tab, open_tab, wait }
+import ./game/bench { Bench }
+import ./rules/plan { Plan }
 import ./scene/beads
 
 with test_tabs
@@ -87,6 +89,40 @@ test "the platform carries the cup down into the oil" {
   look_after(tab, 5s)
   expect not is_pale(seen_at(tab, 25, 46)) and not is_pale(seen_at(tab, 8, 39.2))
   expect is_pale(seen_at(tab, 27, 29))
+}
+
+// ## The panel
+
+// Drags the pointer through these slots and strengths.
+fn draw_through(tab: BrowserTab, marks: [(Int, Int)]) {
+  for k, (slot, strength) in marks {
+    tab.point_at(css("#drawing"), F64(35 + slot * 10), F64(138 - strength * 6))
+    if k == 0 { tab.pointer_down() }
+  }
+
+  tab.pointer_up()
+}
+
+test "a drawing shows what it costs, or when the battery will run flat" {
+  tab = open_tab("/")
+  draw_through(tab, [(0, 5), (35, 5)])
+  expect tab.texts(css("#cost")) == ["Costs 1,800 of 4,000"]
+  tab.point_at(css("#drawing"), 100.0, 30.0)
+  expect tab.texts(css("#cost")) == ["Costs 1,800 of 4,000"]
+
+  draw_through(tab, [(35, 20), (12, 20)])
+  expect tab.texts(css("#cost")) == ["Runs flat at 4.8 s"]
+  expect tab.count(css(".bar.unpaid")) == 7
+  bars = tab.bounding_boxes(css(".bar"))
+  expect 3.8 < bars[12].height / bars[11].height < 4.0
+}
+
+test "the arrow keys draw too" {
+  tab = open_tab("/")
+  draw_through(tab, [(35, 0), (0, 0)])
+  for key in ["left", "down", "right", "up", "up"] { tab.press_in(css("#drawing"), key) }
+  expect tab.attribute(css("#drawing"), "aria-valuetext") == "2 at 0.2 s"
+  expect tab.texts(css("#cost")) == ["Costs 20 of 4,000"]
 }
 
 test "a browser with no GPU is told so" {

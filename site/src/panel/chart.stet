@@ -1,0 +1,40 @@
+// What the two charts share: their frame, and six seconds running from left to right.
+import ../game/attempt { release_tick, splash_tick }
+import ../rules/plan { tick_count, ticks_per_second }
+import ../session
+
+// These are in the units of the SVG, where a tick is 1 wide.
+pub const width = 400
+pub const height = 156
+pub const left = 30
+pub const top = 18
+pub const bottom = 138
+
+pub fn x_of(tick: Int) -> Int { left + tick }
+
+pub view Timeline() {
+  <rect class="plot" x={left} y={top} width={tick_count} height={bottom - top}/>
+  for second in 0..=tick_count / ticks_per_second {
+    <text x={x_of(second * ticks_per_second)} y={bottom + 14} text-anchor="middle">
+      "{second}s"
+    </text>
+  }
+  <Milestone tick={release_tick} label="let go"/>
+  <Milestone tick={splash_tick(session.cup)} label="meets the oil"/>
+}
+
+view Milestone(tick: Int, label: Str) {
+  <line class="milestone" x1={x_of(tick)} x2={x_of(tick)} y1={top - 3} y2={bottom}/>
+  <text x={x_of(tick)} y={top - 7} text-anchor="middle">{label}</text>
+}
+
+pub view Gridline(y: F64, label: Str) {
+  <line class="grid" x1={left} x2={x_of(tick_count)} y1={y} y2={y}/>
+  <text x={left - 5} y={y + 3.5} text-anchor="end">{label}</text>
+}
+
+pub view Playhead() {
+  live x = x_of(session.world.attempt.ticks())
+
+  <line class="playhead" x1={@x} x2={@x} y1={top} y2={bottom}/>
+}

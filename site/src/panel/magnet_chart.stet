@@ -1,0 +1,101 @@
+// The chart on which the player draws the magnet's strength.
+import ../rules/battery { full_strength }
+import ../rules/plan { Mark, Slot, slot_count, ticks_per_second, ticks_per_slot }
+import ../session
+import ./chart { Gridline, Playhead, Timeline, x_of }
+
+const notch = (chart.bottom - chart.top) / full_strength
+
+fn y_of(strength: Int) -> Int { chart.bottom - strength * notch }
+
+fn mark_under(event: PointerEvent) -> Mark {
+  scale = F64(chart.width) / max(event.width, 1.0)
+  slot = (event.x * scale - F64(chart.left)) / F64(ticks_per_slot)
+  strength = (F64(chart.bottom) - event.y * scale) / F64(notch)
+  Mark {
+    slot: slot.to_int_clamped(0, slot_count - 1),
+    strength: strength.round().to_int_clamped(0, full_strength),
+  }
+}
+
+pub fn as_seconds(tick: Int) -> Text { "{(F64(tick) / F64(ticks_per_second)).to_fixed(1)} s" }
+
+pub view MagnetChart() {
+  var pen: Mark? = none
+  var cursor: Slot = 0
+  live flat_at = session.drawing.runs_flat_at(session.cup.battery)
+
+  fn draw_to(mark: Mark) {
+    session.draw(@pen else mark, mark)
+    (@pen, @cursor) = (mark, mark.slot)
+  }
+
+  fn nudge(change: Int) {
+    mark = Mark {
+      slot: @cursor,
+      strength: (session.drawing.strengths[@cursor] + change).clamp(0, full_strength),
+    }
+
+    session.draw(mark, mark)
+  }
+
+  <figure>
+    <figcaption>
+      <h2 class="magnet">"Draw the magnet's strength"</h2>
+      <span id="cost" class.danger={@flat_at is not none}>
+        if @flat_at is some(tick) {
+          "Runs flat at {as_seconds(tick)}"
+        } else {
+          "Costs {session.drawing.cost().with_commas()} of {session.cup.battery.with_commas()}"
+        }
+      </span>
+    </figcaption>
+    <svg
+      id="drawing"
+      viewBox="0 0 {chart.width} {chart.height}"
+      tabindex="0"
+      role="slider"
+      aria-label="The magnet's strength. Left and Right choose a time, and Up and Down change it."
+      aria-valuemax={full_strength}
+      aria-valuenow={session.drawing.strengths[@cursor]}
+      aria-valuetext="{session.drawing.strengths[@cursor]} at {as_seconds(@cursor * ticks_per_slot)}"
+      on.pointerdown={if event.button == 0 { draw_to(mark_under(event)) }}
+      on.pointermove={if @pen is not none { draw_to(mark_under(event)) }}
+      on.pointerup={@pen = none}
+      on.pointercancel={@pen = none}
+      on.keydown.left.prevent={@cursor = max(@cursor - 1, 0)}
+      on.keydown.right.prevent={@cursor = min(@cursor + 1, slot_count - 1)}
+      on.keydown.up.prevent={nudge(1)}
+      on.keydown.down.prevent={nudge(-1)}
+    >
+      <Timeline/>
+      for strength in [0, 5, 10, 15, 20] { <Gridline y={F64(y_of(strength))} label="{strength}"/> }
+      <rect
+        class="cursor"
+        x={x_of(@cursor * ticks_per_slot)}
+        y={chart.top}
+        width={ticks_per_slot}
+        height={chart.bottom - chart.top}
+      />
+      <Bars flat_at={@flat_at}/>
+      <Playhead/>
+    </svg>
+  </figure>
+}
+
+view Bars(flat_at: Int?) {
+  live playing = session.world.attempt.ticks() / ticks_per_slot
+
+  for slot, strength in session.drawing.strengths key slot {
+    <rect
+      class="bar"
+      class.playing={slot == @playing}
+      class.unpaid={flat_at is some(tick) and slot >= tick / ticks_per_slot}
+      x={x_of(slot * ticks_per_slot) + 1}
+      y={y_of(strength)}
+      width={ticks_per_slot - 2}
+      height={strength * notch + 1}
+      rx="1.5"
+    />
+  }
+}

@@ -1,0 +1,21 @@
+// The controls beside the scene.
+import icons { Icon }
+import ../session
+import ./magnet_chart { MagnetChart }
+
+pub view Panel() {
+  <aside>
+    <hgroup>
+      <h1>"Columns That Mend Themselves"</h1>
+      <p>
+        "A magnet stacks iron beads into columns. Keep the cup whole, and off the bottom, for six seconds."
+      </p>
+    </hgroup>
+    <MagnetChart/>
+    <div class="row actions">
+      <button class="primary" on.click={session.drop_cup()}>
+        <Icon name={icons.arrow_down_to_line}/>"Drop the cup"
+      </button>
+    </div>
+  </aside>
+}
