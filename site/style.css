@@ -50,6 +50,39 @@ figure text { font-size: 10.5px; fill: #b3a39c; }
 .cursor { fill: none; }
 :focus-visible .cursor { fill: #fff3; }
 
+figure polyline { fill: none; stroke: currentColor; stroke-width: 1.8; stroke-linejoin: round; }
+polyline.height { stroke-width: 1.2; stroke-dasharray: 4 3; }
+polyline.faded { stroke-width: 1; opacity: 0.4; }
+circle.weight { fill: currentColor; }
+.breaking { fill: var(--harm); opacity: 0.22; }
+.weight { color: var(--weight); }
+.height { color: #cfc4bd; font-weight: 400; }
+span.height { text-decoration: underline dashed; text-underline-offset: 3px; }
+
+/* Verdicts */
+.caught { color: #8fe0a4; }
+.shattered { color: var(--harm); }
+.bottomed { color: #c3a6ff; }
+aside > .tries { flex: 0 1 auto; min-height: 7.5rem; max-height: 22rem; --row-background: var(--panel); }
+.tries :is(td, th) { padding: 0.1rem 0.4rem; }
+
+.activity, .verdict { position: absolute; margin: 0; background: #140b10dd; pointer-events: none; }
+.activity { top: 0.75rem; left: 0.75rem; padding: 0.2rem 0.8rem; border-radius: 1rem; color: #e8d7c3; }
+.verdict {
+  top: 4%;
+  left: 50%;
+  translate: -50%;
+  width: min(27rem, 92%);
+  padding: 0.7rem 1.2rem;
+  border: 1px solid #8a6531;
+  border-radius: 0.6rem;
+  text-align: center;
+  animation: appear 0.5s;
+}
+.verdict h2 { margin: 0; font: 500 clamp(1.2rem, 3vw, 2rem) var(--font-heading); }
+.verdict p { margin: 0.2rem 0 0; }
+@keyframes appear { from { opacity: 0; } }
+
 /* On a tall screen the scene stays in sight, and the panel scrolls under it. */
 @media (max-aspect-ratio: 1) {
   main { grid-template: 50dvh minmax(0, 1fr) / minmax(0, 1fr); }

@@ -3,6 +3,7 @@ import browser
 import gpu
 import graphics
 import site
+import ./panel/caption { Caption }
 import ./panel/panel { Panel }
 import ./physics/solver { tick_seconds }
 import ./scene/scene { Scene }
@@ -56,7 +57,7 @@ view Page() {
         aria-label="A teacup on a platform, over a bath of oil and iron beads."
         on.mount={@screen = element}
       ></canvas>
-      if @has_gpu == false { <p class="alert">"This page needs WebGPU."</p> }
+      if @has_gpu == false { <p class="alert">"This page needs WebGPU."</p> } else { <Caption/> }
     </div>
     <Panel/>
   </main>

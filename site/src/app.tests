@@ -125,6 +125,44 @@ test "the arrow keys draw too" {
   expect tab.texts(css("#cost")) == ["Costs 20 of 4,000"]
 }
 
+// Runs the try to its verdict.
+fn drop_with(tab: BrowserTab, marks: [(Int, Int)]) {
+  draw_through(tab, marks)
+  tab.click("Drop the cup")
+  while tab.count(css(".verdict")) == 0 { wait(200ms) }
+}
+
+test "each try is explained, leaves a trace and a row, and can be brought back" {
+  set_time_limit(8m)
+  tab = open_world()
+  expect tab.is_visible("Each try will leave its trace here.")
+  drop_with(tab, [(0, 7), (35, 7)])
+  expect tab.texts(css(".verdict p")) == ["Not a drop spilled, for 2,520 units of charge."]
+  trace = tab.attribute(css("polyline.weight"), "points") else ""
+  expect trace.starts_with("31,98.0 ")
+    and trace.contains(" 130,138.0 ")
+    and trace.split(' ').list().size == 360
+  expect tab.attribute(css(".breaking"), "height") == "16"
+
+  drop_with(tab, [(0, 20), (35, 20)])
+  expect tab.texts(css(".verdict p"))
+    == ["Too stiff. At 2.2 s the cup felt 2.62× its weight. Ease off there, or brake sooner."]
+  drop_with(tab, [(0, 0), (35, 0)])
+  expect tab.texts(css(".verdict p"))
+    == ["Too soft. The platform struck the stops at 3.5 s. Draw a stronger magnet."]
+  expect tab.count(css("polyline.faded")) == 3
+  expect tab.texts(css(".tries td")).chunks(5).map(row => row[..4].join(" | ")) == [
+    "3 | Hit bottom | 12.84× | 0",
+    "2 | Shattered | 2.62× | 2,620",
+    "1 | Caught | 1.92× | 2,520",
+  ]
+
+  tab.click("Bring back drawing 1")
+  expect tab.texts(css("#cost")) == ["Costs 2,520 of 4,000"]
+  wait(7s)
+  expect tab.is_visible("Rehearsing your drawing")
+}
+
 test "a browser with no GPU is told so" {
   expect open_tab("/").is_visible("This page needs WebGPU.")
 }

@@ -7,7 +7,7 @@ import ../rules/trace { Verdict }
 import ./attempt { Attempt, start_height }
 import ./cups { Cup }
 
-const ticks_to_show_ending = 170
+const ticks_to_show_ending = 220
 const least_mixing_ticks = 30
 const settling_ticks = 20
 
@@ -37,6 +37,11 @@ pub fn Bench.start_over(edit self, cup: Cup, is_rehearsal: Bool = false) {
 // The strength that the magnet had in the last tick.
 pub fn Bench.strength(self) -> Strength {
   if @phase is :running { @attempt.trace.samples.last()?.strength else 0 } else { 0 }
+}
+
+// How the try ended, if it did so in the last tick.
+pub fn Bench.fresh_verdict(self) -> Verdict? {
+  if @phase is :ended(verdict) and @phase_ticks == 0 { verdict } else { none }
 }
 
 // After a catch the hoist takes the weight, and after a mishap the platform is left to sink.

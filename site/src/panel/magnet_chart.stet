@@ -1,8 +1,9 @@
 // The chart on which the player draws the magnet's strength.
 import ../rules/battery { full_strength }
-import ../rules/plan { Mark, Slot, slot_count, ticks_per_second, ticks_per_slot }
+import ../rules/plan { Mark, Slot, slot_count, ticks_per_slot }
 import ../session
 import ./chart { Gridline, Playhead, Timeline, x_of }
+import ./words { as_seconds }
 
 const notch = (chart.bottom - chart.top) / full_strength
 
@@ -17,8 +18,6 @@ fn mark_under(event: PointerEvent) -> Mark {
     strength: strength.round().to_int_clamped(0, full_strength),
   }
 }
-
-pub fn as_seconds(tick: Int) -> Text { "{(F64(tick) / F64(ticks_per_second)).to_fixed(1)} s" }
 
 pub view MagnetChart() {
   var pen: Mark? = none

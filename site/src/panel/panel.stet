@@ -1,7 +1,10 @@
 // The controls beside the scene.
 import icons { Icon }
+import widgets/tooltips
 import ../session
+import ./force_chart { ForceChart }
 import ./magnet_chart { MagnetChart }
+import ./tries { Tries }
 
 pub view Panel() {
   <aside>
@@ -17,5 +20,8 @@ pub view Panel() {
         <Icon name={icons.arrow_down_to_line}/>"Drop the cup"
       </button>
     </div>
+    <ForceChart/>
+    <Tries/>
+    <tooltips.Tooltips/>
   </aside>
 }

@@ -1,4 +1,5 @@
 // The record of one try, and the verdict on it.
+import fields { Fields }
 import ./bath { Height, stop_height }
 import ./battery { Strength }
 import ./plan { tick_count }
@@ -7,6 +8,7 @@ import ./plan { tick_count }
 pub data Sample { strength: Strength, force: Int, platform: Height }
 
 pub type Verdict = caught | shattered | bottomed
+pub Verdict is Fields
 
 // `limit` is the greatest force that the cup survives.
 pub type Trace { pub readonly limit: Int, pub readonly samples: List<Sample> = [] }

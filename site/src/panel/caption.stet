@@ -1,0 +1,22 @@
+// The words over the scene, which say what's going on in it.
+import ../game/bench { Bench }
+import ../session
+import ./words
+
+fn activity(bench: Bench) -> Text {
+  if bench.phase is :mixing | :settling { return "Mixing the beads" }
+  if bench.attempt.is_rehearsal { "Rehearsing your drawing" } else { "Dropping" }
+}
+
+pub view Caption() {
+  <div role="status">
+    if session.world.phase is :ended(verdict) and session.tries.last() is some(entry) {
+      <div class="verdict">
+        <h2 class={verdict.name}>{words.headline(verdict)}</h2>
+        <p>{words.explanation(entry)}</p>
+      </div>
+    } else {
+      <p class="activity">{activity(session.world)}</p>
+    }
+  </div>
+}

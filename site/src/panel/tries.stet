@@ -1,0 +1,59 @@
+// The table of tries with the chosen cup.
+import fields { Fields }
+import icons { Icon }
+import extra/data_table { column }
+import ../rules/trace { Verdict }
+import ../session
+import ./words
+
+data Row { number: Int, verdict: Verdict, peak: Int, spent: Int }
+Row is Fields
+
+pub view Tries() {
+  live rows = session.tries.map(entry => Row {
+    number: entry.number,
+    verdict: entry.verdict,
+    peak: entry.trace.peak(),
+    spent: entry.spent,
+  })
+
+  live columns = [
+    column("number", "Try", width: 60),
+    column("verdict", "Result", width: 92),
+    column("peak", "Peak", width: 70),
+    column("spent", "Spent", width: 74),
+    data_table.actions_column("Drawing", width: 48),
+  ]
+  live table = data_table.table(
+    @rows,
+    row => "{row.number}",
+    @columns,
+    default_sort: "-number",
+    is_paged: false,
+  )
+
+  <data_table.Table
+    table={@table}
+    label="Tries"
+    empty="Each try will leave its trace here."
+    cards={false}
+    class="tries"
+  >
+    view cell(row, field) {
+      match field {
+        "number" => "{row.number}"
+        "verdict" => <span class={row.verdict.name}>{words.headline(row.verdict)}</span>
+        "peak" => "{words.as_multiple(row.peak)}"
+        "spent" => "{row.spent.with_commas()}"
+        else => <button
+          class="ghost icon small"
+          aria-label="Bring back drawing {row.number}"
+          data-tip="Bring back this drawing"
+          on.click={session.bring_back(row.number)}
+        >
+          <Icon name={icons.undo_2}/>
+        </button>
+      }
+    }
+  </data_table.Table>
+}
