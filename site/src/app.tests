@@ -163,6 +163,22 @@ test "each try is explained, leaves a trace and a row, and can be brought back" 
   expect tab.is_visible("Rehearsing your drawing")
 }
 
+fn is_tea(color: TestColor) -> Bool { color.r > 110 and color.r > color.b + 30 }
+
+test "a broken cup lies in a puddle of tea, and is whole again for the next try" {
+  set_time_limit(8m)
+  tab = open_world()
+  drop_with(tab, [(0, 0), (35, 0)])
+  look_after(tab, 3s)
+  across_jar = List.filled_by(9, k => F32(20 + 2 * k))
+  expect across_jar.all(x => is_tea(seen_at(tab, x, 17.2)))
+  expect across_jar.any(x => is_pale(seen_at(tab, x, 19.5)))
+  expect not across_jar.any(x => is_pale(seen_at(tab, x, 24.6)))
+
+  look_after(tab, 3s)
+  expect is_pale(seen_at(tab, 27, 46)) and not is_tea(seen_at(tab, 18.5, 41.2))
+}
+
 test "a browser with no GPU is told so" {
   expect open_tab("/").is_visible("This page needs WebGPU.")
 }

@@ -12,11 +12,12 @@ import ./film
 import ./platform { Platform }
 import ./room
 import ./tank { Tank }
+import ./wreck { Wreck }
 
 // An F32 would soon be too coarse for the waves, so their clock starts again each hour.
 const clock_period = 3600 * 60
 
-pub type Scene { tank: Tank = Tank {}, slack: F32 = 0, ticks: Int = 0 }
+pub type Scene { tank: Tank = Tank {}, wreck: Wreck? = none, slack: F32 = 0, ticks: Int = 0 }
 
 pub fn Scene.new() -> Scene { Scene {} }
 
@@ -36,6 +37,16 @@ pub fn Scene.step(edit self, bench: Bench) {
   }
 
   @tank.slosh = @tank.slosh * 0.98 + F32(stirring)
+  @follow_cup(bench)
+}
+
+// A stiff catch bursts the cup, and the jolt of the stops splits it.
+fn Scene.follow_cup(edit self, bench: Bench) {
+  if bench.fresh_verdict() is some(:shattered) { @wreck = Wreck(bench.cup(), 16) }
+  if bench.fresh_verdict() is some(:bottomed) { @wreck = Wreck(bench.cup(), 3) }
+  if edit @wreck is some(broken) {
+    if bench.phase is :ended(_) { broken.tumble() } else if broken.mend() { @wreck = none }
+  }
 }
 
 // The part of the world that a canvas of this size shows. A narrow one sees little but the bath.
@@ -62,7 +73,12 @@ fn Scene.draw_parts(self, edit pass: RenderPass, bench: Bench) {
   @tank.draw_back(edit pass)
   beads.draw(edit pass, beads.looks(bench.rig))
   carrier.draw_back(edit pass, bench.cup())
-  carrier.draw_cup(edit pass, bench.cup())
+  if @wreck is some(broken) {
+    broken.draw(edit pass, carrier.origin())
+  } else {
+    carrier.draw_cup(edit pass, bench.cup())
+  }
+
   carrier.draw_front(edit pass)
   @tank.draw_front(edit pass, height)
 }
