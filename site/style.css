@@ -66,8 +66,10 @@ span.height { text-decoration: underline dashed; text-underline-offset: 3px; }
 aside > .tries { flex: 0 1 auto; min-height: 7.5rem; max-height: 22rem; --row-background: var(--panel); }
 .tries :is(td, th) { padding: 0.1rem 0.4rem; }
 
-.activity, .verdict { position: absolute; margin: 0; background: #140b10dd; pointer-events: none; }
-.activity { top: 0.75rem; left: 0.75rem; padding: 0.2rem 0.8rem; border-radius: 1rem; color: #e8d7c3; }
+.activity, .charge, .verdict { position: absolute; margin: 0; background: #140b10dd; pointer-events: none; }
+.activity { right: 0.75rem; }
+.charge { left: 0.75rem; font-variant-numeric: tabular-nums; }
+.activity, .charge { top: 0.75rem; padding: 0.2rem 0.8rem; border-radius: 1rem; color: #e8d7c3; }
 .verdict {
   top: 4%;
   left: 50%;

@@ -91,6 +91,28 @@ test "the platform carries the cup down into the oil" {
   expect is_pale(seen_at(tab, 27, 29))
 }
 
+test "the battery drains as the magnet runs, and the gauge's needle follows the force" {
+  set_time_limit(8m)
+  tab = open_world()
+
+  // The cup is falling freely, and 92 ticks have cost 8 each.
+  look_after(tab, 1500ms)
+  expect tab.texts(css(".charge")) == ["Battery 3,264"]
+  expect is_blue(seen_at(tab, -10, 10)) and not is_blue(seen_at(tab, -10, 13))
+  (at_nothing, at_its_weight) = (vec2(64.1, 3.9), vec2(64.6, 6.7))
+  expect seen_at(tab, at_nothing.x, at_nothing.y).r
+    < 90
+    < seen_at(tab, at_its_weight.x, at_its_weight.y).r
+  expect is_red(seen_at(tab, 69.4, 4.1)) and not is_red(seen_at(tab, 69.4, 5.9))
+
+  look_after(tab, 5500ms)
+  expect tab.texts(css(".charge")) == ["Battery 1,120"]
+  expect is_blue(seen_at(tab, -10, -1)) and not is_blue(seen_at(tab, -10, 2))
+  expect seen_at(tab, at_nothing.x, at_nothing.y).r
+    > 90
+    > seen_at(tab, at_its_weight.x, at_its_weight.y).r
+}
+
 // ## The panel
 
 // Drags the pointer through these slots and strengths.

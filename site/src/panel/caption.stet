@@ -9,6 +9,9 @@ fn activity(bench: Bench) -> Text {
 }
 
 pub view Caption() {
+  <p class="charge">
+    "Battery " <b class="magnet">"{session.world.attempt.battery.charge.with_commas()}"</b>
+  </p>
   <div role="status">
     if session.world.phase is :ended(verdict) and session.tries.last() is some(entry) {
       <div class="verdict">

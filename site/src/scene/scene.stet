@@ -9,6 +9,7 @@ import ../physics/solver { tick_seconds }
 import ../rules/battery { full_strength }
 import ./beads
 import ./film
+import ./instruments
 import ./platform { Platform }
 import ./room
 import ./tank { Tank }
@@ -17,7 +18,13 @@ import ./wreck { Wreck }
 // An F32 would soon be too coarse for the waves, so their clock starts again each hour.
 const clock_period = 3600 * 60
 
-pub type Scene { tank: Tank = Tank {}, wreck: Wreck? = none, slack: F32 = 0, ticks: Int = 0 }
+pub type Scene {
+  tank: Tank = Tank {},
+  wreck: Wreck? = none,
+  slack: F32 = 0,
+  charge: F32 = 1,
+  ticks: Int = 0,
+}
 
 pub fn Scene.new() -> Scene { Scene {} }
 
@@ -38,6 +45,10 @@ pub fn Scene.step(edit self, bench: Bench) {
 
   @tank.slosh = @tank.slosh * 0.98 + F32(stirring)
   @follow_cup(bench)
+
+  // A fresh battery is seen to fill, but what's spent goes at once.
+  cell = bench.attempt.battery
+  @charge = min(@charge + 0.04, F32(cell.charge) / F32(cell.capacity))
 }
 
 // A stiff catch bursts the cup, and the jolt of the stops splits it.
@@ -49,9 +60,9 @@ fn Scene.follow_cup(edit self, bench: Bench) {
   }
 }
 
-// The part of the world that a canvas of this size shows. A narrow one sees little but the bath.
+// The part of the world that a canvas of this size shows.
 pub fn camera_for(size: Vec2) -> Camera2d {
-  seen = size * max(64 / max(size.x, 1), 80 / max(size.y, 1))
+  seen = size * max(90 / max(size.x, 1), 80 / max(size.y, 1))
   Camera2d { top_left: vec2(28 - seen.x / 2, seen.y - 13), size: vec2(seen.x, -seen.y) }
 }
 
@@ -71,6 +82,7 @@ fn Scene.draw_parts(self, edit pass: RenderPass, bench: Bench) {
   carrier = Platform { height, slack: @slack, seconds: @tank.seconds }
   room.draw(edit pass, @tank.field)
   @tank.draw_back(edit pass)
+  @draw_instruments(edit pass, bench)
   beads.draw(edit pass, beads.looks(bench.rig))
   carrier.draw_back(edit pass, bench.cup())
   if @wreck is some(broken) {
@@ -81,4 +93,9 @@ fn Scene.draw_parts(self, edit pass: RenderPass, bench: Bench) {
 
   carrier.draw_front(edit pass)
   @tank.draw_front(edit pass, height)
+}
+
+fn Scene.draw_instruments(self, edit pass: RenderPass, bench: Bench) {
+  instruments.draw_battery(edit pass, @charge, @tank.field, @tank.seconds)
+  instruments.draw_gauge(edit pass, F32(bench.rig.felt), F32(bench.cup().limit) / 100)
 }
