@@ -47,7 +47,14 @@ pub fn Wreck.new(cup: Cup, shard_count: Size) -> Wreck {
 
 pub fn Wreck.tumble(edit self) {
   @age += seconds
-  for edit shard in @shards { shard.fly() }
+  for edit shard in @shards {
+    shard.fly()
+
+    // Shards from high in the cup land last, and so lie on top of the heap.
+    heap = jar_floor + (shard.home.y - cup_foot.y) * 0.2
+    shard.bounce(heap + shard.radius * 0.7 - shard.at.y, vec2(0, -1))
+  }
+
   for edit drop in @drops { drop.fly() }
   @drops.retain(drop => drop.at.y > jar_floor + 1.4)
   @puddle = 1.5 * (1 - F32(@drops.size) / F32(drop_count))
@@ -60,9 +67,6 @@ fn Piece.fly(edit self) {
 
   outward = vec2(jar(@at + vec2(0.1, 0)) - jar(@at), jar(@at + vec2(0, 0.1)) - jar(@at))
   @bounce(jar(@at) + @radius * 1.7, outward.normalize_or_zero())
-
-  // Shards from high in the cup land last, and so lie on top of the heap.
-  @bounce(jar_floor + @radius * 0.7 + (@home.y - cup_foot.y) * 0.2 - @at.y, vec2(0, -1))
 }
 
 fn Piece.bounce(edit self, overlap: F32, outward: Vec2) {
