@@ -46,7 +46,7 @@ pub fn Attempt.support(self) -> Support {
   if @is_rehearsal or @ticks() < release_tick {
     :hoisted(start_height(@cup))
   } else {
-    :loose(@cup.mass)
+    :loose(@cup.mass_at(@ticks()))
   }
 }
 

@@ -29,3 +29,10 @@ test "the platform meets the oil when the chart says that it will" {
   samples = played(cup, Plan.steady(0)).trace.samples
   expect samples.find_where(sample => sample.platform < 320_000) == splash_tick(cup)
 }
+
+test "ballast changes nothing until it lands, and then presses the platform down" {
+  (plain, loaded) =
+    (played(:canteen, Plan.steady(7)).trace, played(:imperial, Plan.steady(7)).trace)
+  expect loaded.samples[..240] == plain.samples[..240]
+  expect loaded.samples[280].platform < plain.samples[280].platform - 5000
+}

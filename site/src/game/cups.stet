@@ -10,3 +10,17 @@ pub table Cup | title: Str | drop: F64 | mass: F64 | limit: Int | battery: Size 
   imperial    | "Imperial" | 6.0       | 1800.0    | 220        | 2800
   kintsugi    | "Kintsugi" | 12.0      | 2800.0    | 220        | 2600
 }
+
+// The platform's mass with no brass weights on it.
+pub const bare_mass = 900.0
+
+pub const ballast_tick = 240
+
+// The mass of the weights that land on the platform partway through a try.
+pub fn Cup.ballast(self) -> F64 {
+  if self == :imperial { 2400.0 } else { 0.0 }
+}
+
+pub fn Cup.mass_at(self, tick: Int) -> F64 {
+  if tick < ballast_tick { @mass } else { @mass + @ballast() }
+}

@@ -1,5 +1,6 @@
 // What the two charts share: their frame, and six seconds running from left to right.
 import ../game/attempt { release_tick, splash_tick }
+import ../game/cups { ballast_tick }
 import ../rules/plan { tick_count, ticks_per_second }
 import ../session
 
@@ -21,6 +22,7 @@ pub view Timeline() {
   }
   <Milestone tick={release_tick} label="let go"/>
   <Milestone tick={splash_tick(session.cup)} label="meets the oil"/>
+  if session.cup.ballast() > 0.0 { <Milestone tick={ballast_tick} label="weights land"/> }
 }
 
 view Milestone(tick: Int, label: Str) {

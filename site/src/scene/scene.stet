@@ -13,6 +13,7 @@ import ./instruments
 import ./platform { Platform }
 import ./room
 import ./tank { Tank }
+import ./weights
 import ./wreck { Wreck }
 
 // An F32 would soon be too coarse for the waves, so their clock starts again each hour.
@@ -91,6 +92,7 @@ fn Scene.draw_parts(self, edit pass: RenderPass, bench: Bench) {
     carrier.draw_cup(edit pass, bench.cup())
   }
 
+  weights.draw(edit pass, bench.attempt, carrier.origin())
   carrier.draw_front(edit pass)
   @tank.draw_front(edit pass, height)
 }
