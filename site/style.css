@@ -32,6 +32,12 @@ aside > * { flex: none; }
 h1 { font-size: 1.35rem; font-weight: 500; color: #f7e6c8; }
 .actions .primary { flex: 1; }
 
+.cups [role=tablist] { display: grid; grid-template-columns: repeat(6, 1fr); gap: 0; margin: 0; }
+.cups [role=tab] { display: grid; justify-items: center; gap: 0; height: auto; margin: 0; padding: 0.25rem 0; font-size: 0.78rem; }
+.cups [role=tabpanel] { margin: 0; padding: 0.5rem 0 0; }
+.cups p { margin: 0; }
+.stars { color: var(--weight); }
+
 /* Charts */
 figure { margin: 0; }
 figcaption { display: flex; justify-content: space-between; align-items: baseline; margin: 0 0 0.2rem; font-variant-numeric: tabular-nums; }

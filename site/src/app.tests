@@ -149,6 +149,7 @@ test "the arrow keys draw too" {
 
 // Runs the try to its verdict.
 fn drop_with(tab: BrowserTab, marks: [(Int, Int)]) {
+  draw_through(tab, [(0, 0), (35, 0)])
   draw_through(tab, marks)
   tab.click("Drop the cup")
   while tab.count(css(".verdict")) == 0 { wait(200ms) }
@@ -199,6 +200,34 @@ test "a broken cup lies in a puddle of tea, and is whole again for the next try"
 
   look_after(tab, 3s)
   expect is_pale(seen_at(tab, 27, 46)) and not is_tea(seen_at(tab, 18.5, 41.2))
+}
+
+fn choose_cup(tab: BrowserTab, title: Str) { tab.click(css("[role=tab] span", text: title)) }
+
+test "each cup has its own terms" {
+  tab = open_tab("/")
+  draw_through(tab, [(0, 5), (35, 5)])
+  expect not tab.is_visible("weights land")
+  choose_cup(tab, "Imperial")
+  expect tab.is_visible("weights land")
+  expect tab.texts(css("#brief, #goals, #cost, #limit")) == [
+    "Two more weights land after four seconds.",
+    "★★ for 2,550 units or fewer, and ★★★ for 2,350.",
+    "Costs 1,800 of 2,800",
+    "Breaks over 2.20×",
+  ]
+}
+
+test "a cup that's caught under its weights earns stars, which outlast a reload" {
+  set_time_limit(8m)
+  tab = open_world()
+  choose_cup(tab, "Imperial")
+  drop_with(tab, [(10, 11), (13, 11), (16, 8), (24, 11), (35, 9)])
+  look_after(tab, 0s)
+  expect tab.texts(css(".verdict h2")) == ["Caught ★☆☆"]
+  expect [5, 12, 43, 50].all(x => is_gold(seen_at(tab, F32(x), 22.5)))
+  tab.reload()
+  expect tab.texts(css("[role=tab] .stars")) == ["☆☆☆", "☆☆☆", "☆☆☆", "☆☆☆", "★☆☆", "☆☆☆"]
 }
 
 test "a browser with no GPU is told so" {

@@ -36,3 +36,22 @@ test "ballast changes nothing until it lands, and then presses the platform down
   expect loaded.samples[..240] == plain.samples[..240]
   expect loaded.samples[280].platform < plain.samples[280].platform - 5000
 }
+
+fn thrifty_plan(cup: Cup) -> Plan {
+  match cup {
+    :canteen => Plan.through([(12, 11), (13, 11), (15, 7), (24, 7), (35, 5)])
+    :willow => Plan.through([(11, 8), (16, 8), (20, 7), (27, 6), (35, 6)])
+    :rosebud => Plan.through([(11, 12), (12, 12), (14, 8), (23, 8), (35, 6)])
+    :celadon => Plan.through([(13, 7), (14, 7), (16, 5), (25, 4), (35, 4)])
+    :imperial => Plan.through([(10, 11), (13, 11), (16, 8), (24, 9), (35, 8)])
+    :kintsugi => Plan.through([(15, 13), (17, 13), (19, 10), (28, 10), (35, 7)])
+  }
+}
+
+test "every cup can be caught for three stars" {
+  set_time_limit(2m)
+  cup = each(Cup.all)
+  attempt = played(cup, thrifty_plan(cup))
+  expect attempt.trace.verdict() == :caught
+  expect cup.stars_for(attempt.battery.spent) == 3
+}

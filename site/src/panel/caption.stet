@@ -15,7 +15,12 @@ pub view Caption() {
   <div role="status">
     if session.world.phase is :ended(verdict) and session.tries.last() is some(entry) {
       <div class="verdict">
-        <h2 class={verdict.name}>{words.headline(verdict)}</h2>
+        <h2 class={verdict.name}>
+          {words.headline(verdict)}
+          if verdict == :caught {
+            <span class="stars">" {words.as_stars(entry.cup.stars_for(entry.spent))}"</span>
+          }
+        </h2>
         <p>{words.explanation(entry)}</p>
       </div>
     } else {

@@ -2,6 +2,7 @@
 import icons { Icon }
 import widgets/tooltips
 import ../session
+import ./cup_tabs { CupTabs }
 import ./force_chart { ForceChart }
 import ./magnet_chart { MagnetChart }
 import ./tries { Tries }
@@ -14,6 +15,7 @@ pub view Panel() {
         "A magnet stacks iron beads into columns. Keep the cup whole, and off the bottom, for six seconds."
       </p>
     </hgroup>
+    <CupTabs/>
     <MagnetChart/>
     <div class="row actions">
       <button class="primary" on.click={session.drop_cup()}>

@@ -1,4 +1,5 @@
 // How figures and verdicts are put to the player.
+import ../game/cups { Cup }
 import ../game/logbook { Entry }
 import ../rules/plan { ticks_per_second }
 import ../rules/trace { Verdict }
@@ -6,6 +7,17 @@ import ../rules/trace { Verdict }
 pub fn as_seconds(tick: Int) -> Text { "{(F64(tick) / F64(ticks_per_second)).to_fixed(1)} s" }
 
 pub fn as_multiple(force: Int) -> Text { "{(F64(force) / 100.0).to_fixed(2)}×" }
+
+pub fn as_stars(count: Int) -> Text { "★".repeat(count) + "☆".repeat(3 - count) }
+
+pub table brief(cup: Cup) -> Str {
+  :canteen  => "A sturdy cup, and charge to spare."
+  :willow   => "A long fall. Don't spend the battery on thin air."
+  :rosebud  => "Thin china on a heavy platform. Brake early."
+  :celadon  => "So light that a whisper of magnet will do."
+  :imperial => "Two more weights land after four seconds."
+  :kintsugi => "High, heavy, and broken once already."
+}
 
 pub table headline(verdict: Verdict) -> Str {
   :caught    => "Caught"

@@ -17,6 +17,14 @@ pub fn Plan.steady(strength: Strength) -> Plan {
   Plan { strengths: List.filled(slot_count, strength) }
 }
 
+// Joins up these slots and strengths. The magnet is off outside them.
+pub fn Plan.through(corners: [(Slot, Strength)]) -> Plan {
+  marks = corners.map(((slot, strength)) => Mark { slot, strength })
+  var plan = Plan.steady(0)
+  for k in 1..marks.size { plan.draw(marks[k - 1], marks[k]) }
+  plan
+}
+
 // The magnet is off once the drawing has ended.
 pub fn Plan.strength_at(self, tick: Size) -> Strength {
   if tick < tick_count { @strengths[tick / ticks_per_slot] } else { 0 }

@@ -1,0 +1,28 @@
+// The choice of cups, with the stars that each has earned.
+import widgets/tabs
+import ../game/cups { Cup }
+import ../session
+import ./words
+
+pub view CupTabs() {
+  <div class="cups">
+    <tabs.Tabs
+      id="cups"
+      aria-label="Cups"
+      items={Cup.all}
+      selected={session.cup}
+      on.select={session.choose(value)}
+    >
+      view label(cup) {
+        <span>{cup.title}</span>
+        <small class="stars">{words.as_stars(session.best.stars(cup))}</small>
+      }
+    </tabs.Tabs>
+    <tabs.Panel id="cups">
+      <p id="brief">{words.brief(session.cup)}</p>
+      <p id="goals" class="muted">
+        "★★ for {session.cup.good.with_commas()} units or fewer, and ★★★ for {session.cup.great.with_commas()}."
+      </p>
+    </tabs.Panel>
+  </div>
+}
