@@ -45,7 +45,7 @@ task play {
     }
 
     graphics.resize_to_display(canvas)
-    scenery.draw(canvas, session.world)
+    scenery.draw(canvas, session.world, session.best)
   }
 }
 

@@ -226,6 +226,9 @@ test "a cup that's caught under its weights earns stars, which outlast a reload"
   look_after(tab, 0s)
   expect tab.texts(css(".verdict h2")) == ["Caught ★☆☆"]
   expect [5, 12, 43, 50].all(x => is_gold(seen_at(tab, F32(x), 22.5)))
+
+  // The cup is on its shelf, and the one above it is still a shadow.
+  expect seen_at(tab, 65.5, 42).r > 120 and seen_at(tab, 65.5, 54.5).r < 40
   tab.reload()
   expect tab.texts(css("[role=tab] .stars")) == ["☆☆☆", "☆☆☆", "☆☆☆", "☆☆☆", "★☆☆", "☆☆☆"]
 }

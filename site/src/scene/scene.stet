@@ -4,6 +4,7 @@ import browser
 import graphics { Frame, RenderPass }
 import shading { Camera2d, Vec2, mix, transparent, vec2 }
 import ../game/bench { Bench }
+import ../game/records { Records }
 import ../physics/oil
 import ../physics/solver { tick_seconds }
 import ../rules/battery { full_strength }
@@ -12,6 +13,7 @@ import ./film
 import ./instruments
 import ./platform { Platform }
 import ./room
+import ./shelves
 import ./tank { Tank }
 import ./weights
 import ./wreck { Wreck }
@@ -67,21 +69,22 @@ pub fn camera_for(size: Vec2) -> Camera2d {
   Camera2d { top_left: vec2(28 - seen.x / 2, seen.y - 13), size: vec2(seen.x, -seen.y) }
 }
 
-pub fn Scene.draw(self, canvas: HTMLCanvasElement, bench: Bench) {
+pub fn Scene.draw(self, canvas: HTMLCanvasElement, bench: Bench, best: Records) {
   var frame = Frame(canvas)
   camera = camera_for(vec2(F32(frame.width), F32(frame.height)))
   light = frame.render_to_texture(frame.width, frame.height, transparent, (edit pass) => {
     pass.camera = camera
-    @draw_parts(edit pass, bench)
+    room.draw(edit pass, @tank.field)
+    shelves.draw(edit pass, best)
+    @draw_bench(edit pass, bench)
   })
 
   film.develop(frame, light)
 }
 
-fn Scene.draw_parts(self, edit pass: RenderPass, bench: Bench) {
+fn Scene.draw_bench(self, edit pass: RenderPass, bench: Bench) {
   height = F32(bench.rig.platform())
   carrier = Platform { height, slack: @slack, seconds: @tank.seconds }
-  room.draw(edit pass, @tank.field)
   @tank.draw_back(edit pass)
   @draw_instruments(edit pass, bench)
   beads.draw(edit pass, beads.looks(bench.rig))
