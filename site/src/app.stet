@@ -2,9 +2,12 @@
 import browser
 import gpu
 import graphics
+import shading { vec2 }
 import site
 import ./panel/caption { Caption }
 import ./panel/panel { Panel }
+import ./physics/iron { Vec }
+import ./physics/oil
 import ./physics/solver { tick_seconds }
 import ./scene/scene { Scene }
 import ./session
@@ -13,6 +16,18 @@ const config = site.Config { wasm: ["site/src/physics/solver"] }
 
 var screen: HTMLCanvasElement? = none
 var has_gpu: Bool? = none
+
+// Where the pointer is in the world, while it's stirring.
+var pointer: Vec? = none
+
+fn place_of(event: PointerEvent) -> Vec {
+  scene.place_under(vec2(F32(event.x), F32(event.y)), vec2(F32(event.width), F32(event.height)))
+    .to_f64()
+}
+
+fn press(at: Vec) {
+  if 0.0 <= at.x <= oil.width and 0.0 <= at.y <= oil.depth { @pointer = at }
+}
 
 // A browser may take its GPU away, as after a long sleep, and then have none for a while.
 task find_gpu {
@@ -39,7 +54,7 @@ task play {
     unspent = min(unspent + (now - last_frame) / 1000.0, 4.25 * tick_seconds)
     last_frame = now
     while unspent >= tick_seconds {
-      session.step()
+      session.step(@pointer)
       scenery.step(session.world)
       unspent -= tick_seconds
     }
@@ -54,8 +69,12 @@ view Page() {
     <div class="stage">
       <canvas
         role="img"
-        aria-label="A teacup on a platform, over a bath of oil and iron beads."
+        aria-label="A teacup on a platform, over a bath of oil and iron beads. Drag through the bath to stir it."
         on.mount={@screen = element}
+        on.pointerdown={if event.button == 0 { press(place_of(event)) }}
+        on.pointermove={if @pointer is not none { @pointer = place_of(event) }}
+        on.pointerup={@pointer = none}
+        on.pointercancel={@pointer = none}
       ></canvas>
       if @has_gpu == false { <p class="alert">"This page needs WebGPU."</p> } else { <Caption/> }
     </div>

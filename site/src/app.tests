@@ -113,6 +113,20 @@ test "the battery drains as the magnet runs, and the gauge's needle follows the 
     > seen_at(tab, at_its_weight.x, at_its_weight.y).r
 }
 
+test "the rod is drawn under the pointer, for as long as that's held down" {
+  set_time_limit(8m)
+  tab = open_world()
+  (left, top) = on_canvas(tab, vec2(15, 22))
+  tab.point_at(css("canvas"), left, top)
+  tab.pointer_down()
+  look_after(tab, 1s)
+  glass = seen_at(tab, 15, 22)
+  expect glass.g > 110 and glass.g > glass.b > glass.r
+  tab.pointer_up()
+  look_after(tab, 0s)
+  expect seen_at(tab, 15, 22).g < 80
+}
+
 // ## The panel
 
 // Drags the pointer through these slots and strengths.

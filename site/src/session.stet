@@ -4,6 +4,7 @@ import ./game/bench { Bench }
 import ./game/cups { Cup }
 import ./game/logbook { Logbook }
 import ./game/records { Records }
+import ./physics/iron { Vec }
 import ./rules/plan { Mark, Plan }
 
 pub var world = Bench(:canteen, Plan.steady(8))
@@ -15,8 +16,8 @@ pub live cup = @world.cup()
 pub live drawing = @world.plan
 pub live tries = @log.entries.filter(entry => entry.cup == @cup)
 
-pub fn step() {
-  @world.step()
+pub fn step(pointer: Vec?) {
+  @world.step(pointer)
   verdict = @world.fresh_verdict() else return
   @log.add(@world.attempt, @world.plan, verdict)
   if verdict == :caught {

@@ -1,4 +1,5 @@
 // One run through the drawing, which is the only way that the magnet is ever switched on.
+import ../physics/iron { Vec }
 import ../physics/oil
 import ../physics/rig { Rig }
 import ../physics/solver { Drive, Support }
@@ -26,7 +27,7 @@ pub fn Attempt.new(cup: Cup, is_rehearsal: Bool = false) -> Attempt {
 
 pub fn Attempt.ticks(self) -> Size { @trace.samples.size }
 
-pub fn Attempt.step(edit self, edit rig: Rig, plan: Plan) {
+pub fn Attempt.step(edit self, edit rig: Rig, plan: Plan, rod: Vec? = none) {
   require @trace.verdict() is none
 
   // The beads feel the strength that was just paid for, and for one tick only.
@@ -37,7 +38,7 @@ pub fn Attempt.step(edit self, edit rig: Rig, plan: Plan) {
 
   support = @support()
   strength = @battery.pay(plan.strength_at(@ticks()))
-  rig.step(Drive { strength, support })
+  rig.step(Drive { strength, support, rod })
   force = (rig.felt * 100.0).round().to_int_clamped()
   @trace.record(Sample { strength, force, platform: rig.bath.platform })
 }

@@ -1,5 +1,7 @@
 // The round of play: run the drawing, show how it ended, mix the bath, and run it again.
+import ../physics/iron { Vec }
 import ../physics/rig { Rig }
+import ../physics/rod { follow }
 import ../physics/solver { Drive, Support }
 import ../rules/battery { Strength }
 import ../rules/plan { Plan }
@@ -20,6 +22,7 @@ pub type Bench {
   pub readonly attempt: Attempt,
   pub readonly phase: Phase = :running,
   pub readonly phase_ticks: Size = 0,
+  pub readonly rod: Vec? = none,
 }
 
 pub fn Bench.new(cup: Cup, take plan: Plan, is_rehearsal: Bool = false) -> Bench {
@@ -58,16 +61,18 @@ fn eased_toward(from: F64, goal: F64) -> F64 {
   goal.clamp(from - stride, from + stride)
 }
 
-pub fn Bench.step(edit self) {
+// `pointer` is where the player is pressing on the bath, if anywhere.
+pub fn Bench.step(edit self, pointer: Vec? = none) {
+  @rod = pointer.map(at => follow(@rod, at, @rig.platform()))
   @phase_ticks += 1
   match @phase {
     :running => @run()
     :ended(_) => {
-      @rig.step(Drive { support: @support() })
+      @rig.step(Drive { support: @support(), rod: @rod })
       if @phase_ticks == ticks_to_show_ending { @start_over(@cup(), is_rehearsal: true) }
     }
     :mixing => {
-      @rig.step(Drive { support: @support(), churn: min(F64(@phase_ticks) / 10.0, 1.0) })
+      @rig.step(Drive { support: @support(), churn: min(F64(@phase_ticks) / 10.0, 1.0), rod: @rod })
       if @phase_ticks >= least_mixing_ticks and @rig.platform() == start_height(@cup()) {
         @enter(:settling)
       }
@@ -80,7 +85,7 @@ pub fn Bench.step(edit self) {
 }
 
 fn Bench.run(edit self) {
-  @attempt.step(edit @rig, @plan)
+  @attempt.step(edit @rig, @plan, @rod)
   verdict = @attempt.trace.verdict() else return
   if @attempt.is_rehearsal {
     @start_over(@cup(), is_rehearsal: true)

@@ -53,3 +53,19 @@ test "once the beads have settled, they do just what they did the first time" {
   expect second.bath.beads.map(center_of) == first.bath.beads.map(center_of)
   expect second.felt == first.felt
 }
+
+test "a rod snaps the columns in its path, and they mend behind it" {
+  var rig = Rig(32.0)
+  drive = Drive { strength: 10, support: :loose(1800.0) }
+  run(edit rig, 180, drive)
+  (before, height) = (bearing_count(rig), rig.platform())
+  var fewest = before
+  for tick in 0..60 {
+    rig.step(Drive { ..drive, rod: vec2(2.0 + F64(tick) * 0.88, 12.0) })
+    fewest = min(fewest, bearing_count(rig))
+  }
+
+  expect fewest < before / 2
+  run(edit rig, 150, drive)
+  expect bearing_count(rig) >= before and 16.0 < rig.platform() < height
+}

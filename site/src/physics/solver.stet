@@ -6,6 +6,7 @@ import ../rules/battery { Strength, full_strength }
 import ../rules/plan { ticks_per_second }
 import ./iron { Grain, Vec }
 import ./oil { Current }
+import ./rod { force_on }
 
 // The world runs in slow motion, so that there's time to watch a column give way.
 pub const gravity = 6.0
@@ -26,7 +27,7 @@ pub const stop_height = F64(bath.stop_height / bath.diameter)
 pub type Support = hoisted(height: F64) | loose(mass: F64)
 
 // All that acts on the rig from outside during one tick.
-pub data Drive { strength: Strength = 0, support: Support, churn: F64 = 0.0 }
+pub data Drive { strength: Strength = 0, support: Support, churn: F64 = 0.0, rod: Vec? = none }
 
 // The grains are in order of height, as the bath's beads are. `speed` is the platform's, upward.
 pub data Bodies { grains: List<Grain>, platform: F64, speed: F64 }
@@ -47,6 +48,10 @@ export fn after_tick(take bodies: Bodies, drive: Drive, seconds: F64) -> Bodies 
     for edit grain in bodies.grains { grain.forget_forces() }
     for (first, second) in pairs {
       iron.interact(edit bodies.grains, first, second, 220.0 * drive.churn)
+    }
+
+    if drive.rod is some(center) {
+      for edit grain in bodies.grains { grain.force += force_on(grain.at, center) }
     }
 
     lift = bodies.press_on_walls()

@@ -69,6 +69,12 @@ pub fn camera_for(size: Vec2) -> Camera2d {
   Camera2d { top_left: vec2(28 - seen.x / 2, seen.y - 13), size: vec2(seen.x, -seen.y) }
 }
 
+// The place in the world that a point on the canvas shows.
+pub fn place_under(point: Vec2, canvas_size: Vec2) -> Vec2 {
+  camera = camera_for(canvas_size)
+  camera.top_left + point / canvas_size * camera.size
+}
+
 pub fn Scene.draw(self, canvas: HTMLCanvasElement, bench: Bench, best: Records) {
   var frame = Frame(canvas)
   camera = camera_for(vec2(F32(frame.width), F32(frame.height)))
@@ -88,6 +94,7 @@ fn Scene.draw_bench(self, edit pass: RenderPass, bench: Bench) {
   @tank.draw_back(edit pass)
   @draw_instruments(edit pass, bench)
   beads.draw(edit pass, beads.looks(bench.rig))
+  if bench.rod is some(center) { tank.draw_rod(edit pass, center.to_f32()) }
   carrier.draw_back(edit pass, bench.cup())
   if @wreck is some(broken) {
     broken.draw(edit pass, carrier.origin())

@@ -2,6 +2,7 @@
 import graphics { RenderPass }
 import shading { abs, fract, modulo, noise, rgb, sin, smoothstep, vec2, white }
 import ../physics/oil
+import ../physics/rod
 import ../physics/solver
 import ./paint {
   Brush, block, brass, bump, circle, copper, harm_red, lamplight, magnet_blue, mirrored, paint_area,
@@ -110,4 +111,12 @@ fn paint_frame(edit brush: Brush) {
     block(side, vec2(-2.2, -1), vec2(0, 1.2), 0.35),
     polished(brass * 0.7, (side.y - 0.6) * 1.6),
   )
+}
+
+pub fn draw_rod(edit pass: RenderPass, center: shading.Vec2) {
+  paint_area(edit pass, center - 3, center + 3, (edit brush) => {
+    edge = circle(brush.at, center, F32(rod.radius))
+    brush.fill(edge, rgb(0.5, 1, 0.8), opacity: 0.2 + 0.7 * bump(edge, 0, 0.35))
+    brush.fill(circle(brush.at, center + vec2(-0.7, 0.8), 0.35), white)
+  })
 }
