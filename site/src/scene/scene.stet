@@ -11,6 +11,7 @@ import ../rules/battery { full_strength }
 import ./beads
 import ./film
 import ./instruments
+import ./motes { Motes }
 import ./platform { Platform }
 import ./room
 import ./shelves
@@ -23,6 +24,7 @@ const clock_period = 3600 * 60
 
 pub type Scene {
   tank: Tank = Tank {},
+  motes: Motes = Motes(),
   wreck: Wreck? = none,
   slack: F32 = 0,
   charge: F32 = 1,
@@ -48,6 +50,7 @@ pub fn Scene.step(edit self, bench: Bench) {
 
   @tank.slosh = @tank.slosh * 0.98 + F32(stirring)
   @follow_cup(bench)
+  @motes.step(bench)
 
   // A fresh battery is seen to fill, but what's spent goes at once.
   cell = bench.attempt.battery
@@ -104,6 +107,7 @@ fn Scene.draw_bench(self, edit pass: RenderPass, bench: Bench) {
 
   weights.draw(edit pass, bench.attempt, carrier.origin())
   carrier.draw_front(edit pass)
+  @motes.draw(edit pass)
   @tank.draw_front(edit pass, height)
 }
 
