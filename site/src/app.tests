@@ -247,6 +247,23 @@ test "a cup that's caught under its weights earns stars, which outlast a reload"
   expect tab.texts(css("[role=tab] .stars")) == ["☆☆☆", "☆☆☆", "☆☆☆", "☆☆☆", "★☆☆", "☆☆☆"]
 }
 
+test "the page plays by itself until the player draws, and earns no stars by it" {
+  set_time_limit(8m)
+  tab = open_world()
+  wait(7s)
+  expect tab.texts(css(".verdict h2")) == ["Caught"]
+  wait(4s)
+  expect tab.texts(css("[role=tab][aria-selected=true] span")) == ["Willow"]
+  expect tab.is_visible("Playing by itself. Draw to take over.")
+  expect tab.texts(css("[role=tab] .stars")).all(stars => stars == "☆☆☆")
+
+  draw_through(tab, [(3, 3)])
+  wait(3s)
+  expect tab.is_visible("Rehearsing your drawing")
+  tab.click("Watch")
+  expect tab.texts(css("[role=tab][aria-selected=true] span")) == ["Canteen"]
+}
+
 test "a browser with no GPU is told so" {
   expect open_tab("/").is_visible("This page needs WebGPU.")
 }

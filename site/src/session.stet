@@ -4,40 +4,87 @@ import ./game/bench { Bench }
 import ./game/cups { Cup }
 import ./game/logbook { Logbook }
 import ./game/records { Records }
+import ./game/tour { acts }
 import ./physics/iron { Vec }
-import ./rules/plan { Mark, Plan }
+import ./rules/plan { Mark }
+import ./rules/trace { Verdict }
 
-pub var world = Bench(:canteen, Plan.steady(8))
+pub var world = Bench(acts[0].cup, acts[0].plan)
 var log = Logbook()
 live saved = storage.slot("records", Records {})
 
+// The tour keeps a logbook of its own, so that it never crowds out the player's tries.
+data Tour { act: Size = 0, log: Logbook = Logbook() }
+
+var touring: Tour? = Tour {}
+
+pub live is_touring = @touring is not none
 pub live best = @saved.value
 pub live cup = @world.cup()
 pub live drawing = @world.plan
-pub live tries = @log.entries.filter(entry => entry.cup == @cup)
+pub live tries = (@touring?.log else @log).entries.filter(entry => entry.cup == @cup)
 
 pub fn step(pointer: Vec?) {
   @world.step(pointer)
-  verdict = @world.fresh_verdict() else return
-  @log.add(@world.attempt, @world.plan, verdict)
-  if verdict == :caught {
-    (caught, spent) = (@cup, @world.attempt.battery.spent)
-    @saved.change(it => it.note_catch(caught, spent))
+  if @world.fresh_verdict() is some(verdict) { note(verdict) }
+  if @world.attempt.is_rehearsal and edit @touring is some(shown) {
+    shown.act = (shown.act + 1) % acts.size
+    perform(shown.act)
   }
 }
 
-// A stroke counts at once, so it can change the rest of a try that's under way.
-pub fn draw(from: Mark, to: Mark) { @world.plan.draw(from, to) }
+fn note(verdict: Verdict) {
+  if edit @touring is some(shown) {
+    shown.log.add(@world.attempt, @world.plan, verdict)
+    return
+  }
 
-pub fn drop_cup() { @world.start_over(@cup) }
+  @log.add(@world.attempt, @world.plan, verdict)
+  (tried, spent) = (@cup, @world.attempt.battery.spent)
+  if verdict == :caught { @saved.change(it => it.note_catch(tried, spent)) }
+}
+
+fn perform(act: Size) {
+  @world.plan = acts[act].plan
+  @world.start_over(acts[act].cup)
+}
+
+pub fn toggle_tour() {
+  if @is_touring {
+    take_over()
+  } else {
+    @touring = Tour {}
+    perform(0)
+  }
+}
+
+// Ends the tour. Its try is given up too, so that it can't earn the player a star.
+fn take_over() {
+  if not @is_touring { return }
+  @touring = none
+  @world.start_over(@cup, is_rehearsal: true)
+}
+
+// A stroke counts at once, so it can change the rest of a try that's under way.
+pub fn draw(from: Mark, to: Mark) {
+  take_over()
+  @world.plan.draw(from, to)
+}
+
+pub fn drop_cup() {
+  take_over()
+  @world.start_over(@cup)
+}
 
 pub fn bring_back(number: Int) {
-  entry = @log.entries.first_where(other => other.number == number) else return
+  entry = @tries.first_where(other => other.number == number) else return
   @world.plan = entry.plan
+  take_over()
 }
 
 // A cup that has been tried comes back with its last drawing.
 pub fn choose(chosen: Cup) {
+  take_over()
   @world.start_over(chosen, is_rehearsal: true)
   if @tries.last() is some(entry) { @world.plan = entry.plan }
 }

@@ -4,6 +4,7 @@ import ../session
 import ./words
 
 fn activity(bench: Bench) -> Text {
+  if session.is_touring { return "Playing by itself. Draw to take over." }
   if bench.phase is :mixing | :settling { return "Mixing the beads" }
   if bench.attempt.is_rehearsal { "Rehearsing your drawing" } else { "Dropping" }
 }
@@ -17,7 +18,7 @@ pub view Caption() {
       <div class="verdict">
         <h2 class={verdict.name}>
           {words.headline(verdict)}
-          if verdict == :caught {
+          if verdict == :caught and not session.is_touring {
             <span class="stars">" {words.as_stars(entry.cup.stars_for(entry.spent))}"</span>
           }
         </h2>

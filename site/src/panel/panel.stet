@@ -21,6 +21,13 @@ pub view Panel() {
       <button class="primary" on.click={session.drop_cup()}>
         <Icon name={icons.arrow_down_to_line}/>"Drop the cup"
       </button>
+      <button
+        aria-pressed={session.is_touring}
+        data-tip="Let it play by itself"
+        on.click={session.toggle_tour()}
+      >
+        <Icon name={icons.play}/>"Watch"
+      </button>
     </div>
     <ForceChart/>
     <Tries/>
