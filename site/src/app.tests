@@ -183,15 +183,15 @@ test "each try is explained, leaves a trace and a row, and can be brought back" 
 
   drop_with(tab, [(0, 20), (35, 20)])
   expect tab.texts(css(".verdict p"))
-    == ["Too stiff. At 2.2 s the cup felt 2.62× its weight. Ease off there, or brake sooner."]
+    == ["Too stiff. At 2.2 s the cup felt 2.66× its weight. Ease off there, or brake sooner."]
   drop_with(tab, [(0, 0), (35, 0)])
   expect tab.texts(css(".verdict p"))
     == ["Too soft. The platform struck the stops at 3.5 s. Draw a stronger magnet."]
   expect tab.count(css("polyline.faded")) == 3
   expect tab.texts(css(".tries td")).chunks(5).map(row => row[..4].join(" | ")) == [
     "3 | Hit bottom | 12.84× | 0",
-    "2 | Shattered | 2.62× | 2,620",
-    "1 | Caught | 1.92× | 2,520",
+    "2 | Shattered | 2.66× | 2,640",
+    "1 | Caught | 1.81× | 2,520",
   ]
 
   tab.click("Bring back drawing 1")
@@ -228,7 +228,7 @@ test "each cup has its own terms" {
     "Two more weights land after four seconds.",
     "★★ for 2,550 units or fewer, and ★★★ for 2,350.",
     "Costs 1,800 of 2,800",
-    "Breaks over 2.20×",
+    "Breaks over 2.30×",
   ]
 }
 

@@ -40,11 +40,11 @@ test "ballast changes nothing until it lands, and then presses the platform down
 fn thrifty_plan(cup: Cup) -> Plan {
   match cup {
     :canteen => Plan.through([(12, 11), (13, 11), (15, 7), (24, 7), (35, 5)])
-    :willow => Plan.through([(11, 8), (16, 8), (20, 7), (27, 6), (35, 6)])
+    :willow => Plan.through([(15, 10), (16, 10), (18, 8), (27, 7), (35, 7)])
     :rosebud => Plan.through([(11, 12), (12, 12), (14, 8), (23, 8), (35, 6)])
     :celadon => Plan.through([(13, 7), (14, 7), (16, 5), (25, 4), (35, 4)])
     :imperial => Plan.through([(10, 11), (13, 11), (16, 8), (24, 9), (35, 8)])
-    :kintsugi => Plan.through([(15, 13), (17, 13), (19, 10), (28, 10), (35, 7)])
+    :kintsugi => Plan.through([(15, 12), (17, 12), (20, 10), (28, 9), (35, 7)])
   }
 }
 
@@ -54,4 +54,10 @@ test "every cup can be caught for three stars" {
   attempt = played(cup, thrifty_plan(cup))
   expect attempt.trace.verdict() == :caught
   expect cup.stars_for(attempt.battery.spent) == 3
+}
+
+test "switching the magnet off doesn't kick the cup" {
+  samples = played(:canteen, Plan.through([(0, 9), (29, 9)])).trace.samples
+  expect samples[300..320].all(sample => sample.force <= samples[299].force)
+  expect played(:kintsugi, Plan.steady(9)).trace.verdict() == :bottomed
 }

@@ -6,11 +6,11 @@
 pub table Cup | title: Str | drop: F64 | mass: F64 | limit: Int | battery: Size | good: Int
     | great: Int {
   canteen  | "Canteen"  | 6.0  | 1800.0 | 260 | 4000 | 2600 | 2000
-  willow   | "Willow"   | 11.0 | 1800.0 | 230 | 2400 | 2050 | 1750
+  willow   | "Willow"   | 11.0 | 1800.0 | 240 | 2400 | 2050 | 1750
   rosebud  | "Rosebud"  | 5.0  | 2400.0 | 200 | 2800 | 2400 | 2100
-  celadon  | "Celadon"  | 8.0  | 900.0  | 210 | 1700 | 1500 | 1200
-  imperial | "Imperial" | 6.0  | 1800.0 | 220 | 2800 | 2550 | 2350
-  kintsugi | "Kintsugi" | 12.0 | 2800.0 | 220 | 2600 | 2400 | 2150
+  celadon  | "Celadon"  | 8.0  | 900.0  | 230 | 1700 | 1500 | 1200
+  imperial | "Imperial" | 6.0  | 1800.0 | 230 | 2800 | 2550 | 2350
+  kintsugi | "Kintsugi" | 12.0 | 2800.0 | 235 | 2600 | 2400 | 2150
 }
 
 pub fn Cup.stars_for(self, spent: Int) -> Int {

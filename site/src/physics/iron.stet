@@ -42,11 +42,16 @@ pub fn interact(edit grains: [Grain], first: Size, second: Size, spread: F64) {
   nearness = 1.0 / max(distance, 1.0)
   falloff = nearness * nearness * nearness * (range - distance).clamp(0.0, 1.0)
 
-  var force = dipole_force(own, other, normal) * (falloff * nearness)
-    + normal * (spread * max(2.0 - distance, 0.0))
-  if distance < 1.0 {
+  pull = dipole_force(own, other, normal) * (falloff * nearness)
+  var force = pull + normal * (spread * max(2.0 - distance, 0.0))
+
+  // These beads are far softer than real iron. So they meet early, by just as much as their pull
+  // will squeeze them. Otherwise a column would spring longer as the magnet weakened, and kick the
+  // cup.
+  overlap = 1.0 - distance + max(-pull.dot(normal), 0.0) / stiffness
+  if overlap > 0.0 {
     force += contact_force(
-      1.0 - distance,
+      overlap,
       normal,
       grains[first].velocity - grains[second].velocity,
       friction,

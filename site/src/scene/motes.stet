@@ -15,8 +15,8 @@ const surface = F32(oil.depth)
 const oil_green = rgb(0.25, 0.7, 0.62)
 
 // A bead has snapped out of its column if it shoots sideways just after carrying a heavy load.
-const snapping_load = 900.0
-const snapping_speed = 9.0
+const snapping_load = 700.0
+const snapping_speed = 4.8
 
 type Kind = spark | bubble | spray | glitter
 
