@@ -4,6 +4,7 @@ import gpu
 import graphics
 import shading { vec2 }
 import site
+import ./panel/buttons
 import ./panel/caption { Caption }
 import ./panel/panel { Panel }
 import ./physics/iron { Vec }
@@ -11,6 +12,7 @@ import ./physics/oil
 import ./physics/solver { tick_seconds }
 import ./scene/scene { Scene }
 import ./session
+import ./sound
 
 const config = site.Config { wasm: ["site/src/physics/solver"] }
 
@@ -56,6 +58,7 @@ task play {
     while unspent >= tick_seconds {
       session.step(@pointer)
       scenery.step(session.world)
+      sound.follow(session.world)
       unspent -= tick_seconds
     }
 
@@ -65,7 +68,7 @@ task play {
 }
 
 view Page() {
-  <main class="dark">
+  <main class="dark" on.keydown={buttons.press_key(event)}>
     <div class="stage">
       <canvas
         role="img"

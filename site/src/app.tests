@@ -264,6 +264,21 @@ test "the page plays by itself until the player draws, and earns no stars by it"
   expect tab.texts(css("[role=tab][aria-selected=true] span")) == ["Canteen"]
 }
 
+test "keys work the buttons, and a try plays out with the sound on" {
+  set_time_limit(8m)
+  tab = open_world()
+  tab.press("s")
+  expect tab.attribute("Sound", "aria-pressed") == "true"
+  draw_through(tab, [(0, 20), (35, 20)])
+  tab.press("d")
+  wait(4s)
+  expect tab.texts(css(".verdict h2")) == ["Shattered"]
+  tab.click("Sound")
+  expect tab.attribute("Sound", "aria-pressed") == "false"
+  tab.press("w")
+  expect tab.is_visible("Take over")
+}
+
 test "a browser with no GPU is told so" {
   expect open_tab("/").is_visible("This page needs WebGPU.")
 }

@@ -1,7 +1,6 @@
 // The controls beside the scene.
-import icons { Icon }
 import widgets/tooltips
-import ../session
+import ./buttons { Buttons }
 import ./cup_tabs { CupTabs }
 import ./force_chart { ForceChart }
 import ./magnet_chart { MagnetChart }
@@ -17,18 +16,7 @@ pub view Panel() {
     </hgroup>
     <CupTabs/>
     <MagnetChart/>
-    <div class="row actions">
-      <button class="primary" on.click={session.drop_cup()}>
-        <Icon name={icons.arrow_down_to_line}/>"Drop the cup"
-      </button>
-      <button
-        aria-pressed={session.is_touring}
-        data-tip="Let it play by itself"
-        on.click={session.toggle_tour()}
-      >
-        <Icon name={icons.play}/>"Watch"
-      </button>
-    </div>
+    <Buttons/>
     <ForceChart/>
     <Tries/>
     <tooltips.Tooltips/>
