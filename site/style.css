@@ -18,6 +18,7 @@ body { margin: 0; background: var(--panel); }
 main { display: grid; grid-template-columns: minmax(0, 1fr) clamp(23rem, 31vw, 34rem); height: 100dvh; }
 .stage { position: relative; }
 canvas { position: absolute; inset: 0; width: 100%; height: 100%; touch-action: none; }
+.stage .alert { position: absolute; inset: 1rem 1rem auto; }
 
 aside {
   display: flex;
@@ -29,6 +30,7 @@ aside {
   border-left: 1px solid #5b4126;
 }
 aside > * { flex: none; }
+aside > p { margin: 0; }
 h1 { font-size: 1.35rem; font-weight: 500; color: #f7e6c8; }
 .actions .primary { flex: 1; }
 
@@ -37,6 +39,17 @@ h1 { font-size: 1.35rem; font-weight: 500; color: #f7e6c8; }
 .cups [role=tabpanel] { margin: 0; padding: 0.5rem 0 0; }
 .cups p { margin: 0; }
 .stars { color: var(--weight); }
+
+.legend { display: flex; flex-wrap: wrap; gap: 0.1rem 1rem; margin-top: auto; }
+.legend i {
+  display: inline-block;
+  width: 0.75em;
+  height: 0.75em;
+  margin-right: 0.4em;
+  border-radius: 50%;
+  background: radial-gradient(circle at 35% 30%, #fff, currentColor 45%);
+}
+.loose { color: #8f979c; }
 
 /* Charts */
 figure { margin: 0; }
@@ -77,7 +90,7 @@ aside > .tries { flex: 0 1 auto; min-height: 7.5rem; max-height: 22rem; --row-ba
 .charge { left: 0.75rem; font-variant-numeric: tabular-nums; }
 .activity, .charge { top: 0.75rem; padding: 0.2rem 0.8rem; border-radius: 1rem; color: #e8d7c3; }
 .verdict {
-  top: 4%;
+  top: 3rem;
   left: 50%;
   translate: -50%;
   width: min(27rem, 92%);
@@ -96,4 +109,6 @@ aside > .tries { flex: 0 1 auto; min-height: 7.5rem; max-height: 22rem; --row-ba
   main { grid-template: 50dvh minmax(0, 1fr) / minmax(0, 1fr); }
   aside { padding: 0.75rem max(0.75rem, 50vw - 17rem); border-left: 0; }
   hgroup { order: 1; }
+  .activity, .charge, .verdict { font-size: 0.75rem; }
+  .verdict { top: 2.5rem; padding: 0.3rem 0.8rem; }
 }

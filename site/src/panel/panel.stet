@@ -1,8 +1,10 @@
 // The controls beside the scene.
 import widgets/tooltips
+import ../session
 import ./buttons { Buttons }
 import ./cup_tabs { CupTabs }
 import ./force_chart { ForceChart }
+import ./legend { Legend }
 import ./magnet_chart { MagnetChart }
 import ./tries { Tries }
 
@@ -18,7 +20,12 @@ pub view Panel() {
     <MagnetChart/>
     <Buttons/>
     <ForceChart/>
-    <Tries/>
+    if session.tries.is_empty() {
+      <p class="muted">"Each try will leave its trace here."</p>
+    } else {
+      <Tries/>
+    }
+    <Legend/>
     <tooltips.Tooltips/>
   </aside>
 }

@@ -32,13 +32,7 @@ pub view Tries() {
     is_paged: false,
   )
 
-  <data_table.Table
-    table={@table}
-    label="Tries"
-    empty="Each try will leave its trace here."
-    cards={false}
-    class="tries"
-  >
+  <data_table.Table table={@table} label="Tries" cards={false} class="tries">
     view cell(row, field) {
       match field {
         "number" => "{row.number}"
