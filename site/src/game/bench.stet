@@ -3,7 +3,7 @@ import ../physics/iron { Vec }
 import ../physics/rig { Rig }
 import ../physics/rod { follow }
 import ../physics/solver { Drive, Support }
-import ../rules/battery { Strength }
+import ../rules/battery { Battery, Strength }
 import ../rules/plan { Plan }
 import ../rules/trace { Verdict }
 import ./attempt { Attempt, start_height }
@@ -63,6 +63,13 @@ fn eased_toward(from: F64, goal: F64) -> F64 {
 
 // `pointer` is where the player is pressing on the bath, if anywhere.
 pub fn Bench.step(edit self, pointer: Vec? = none) {
+  // Whatever the phase, the magnet is never on without being paid for.
+  claim before Rig.step(_, drive) {
+    drive.strength == 0 or last Battery.pay(_, _) returned drive.strength
+  }
+
+  claim Rig.step.calls.size <= 1
+
   @rod = pointer.map(at => follow(@rod, at, @rig.platform()))
   @phase_ticks += 1
   match @phase {

@@ -32,3 +32,19 @@ test "the magnet is off once a try has ended" {
   expect finish_phase(edit bench) == :ended(:shattered)
   expect bench.strength() == 0
 }
+
+// The harshest that a player can be is to drag the rod through packed or fully magnetized beads.
+test "rough handling never blows the bath up, or spoils the next try" {
+  set_time_limit(2m)
+  var bench = Bench(:kintsugi, Plan.steady(each(0, 20)))
+  for tick in 0..380 {
+    bench.step(Vec { x: if tick % 100 < 50 { -1e9 } else { 90.0 }, y: F64(tick % 70) - 20.0 })
+    expect bench.rig.felt.is_finite()
+    expect bench.rig.motions.all(motion => motion.velocity.is_finite() and motion.load.is_finite())
+  }
+
+  bench.start_over(:canteen)
+  for _ in 0..2 { _ = finish_phase(edit bench) }
+  places = bench.rig.bath.beads.map(rig.center_of)
+  expect places == Rig(38.0).bath.beads.map(rig.center_of)
+}
