@@ -3,6 +3,7 @@ import test_tabs { BrowserTab, TestColor, css, open_blank_tab, open_tab, wait }
 import ./game/bench { Bench }
 import ./rules/plan { Plan }
 import ./scene/beads
+import ./scene/motes { Motes }
 
 with test_tabs
 
@@ -55,6 +56,27 @@ test "each bead is drawn where it is, and in gold only if it bears weight" {
   expect bearing.size > 100 and idle.size > 50
   expect bearing.chunks(20).all(some_of => is_gold(seen_at(tab, some_of[0].at.x, some_of[0].at.y)))
   expect idle.chunks(10).all(some_of => is_blue(seen_at(tab, some_of[0].at.x, some_of[0].at.y)))
+}
+
+test "sparks and spray are drawn where they fly" {
+  set_time_limit(8m)
+  tab = open_world()
+  look_after(tab, 2500ms)
+
+  var twin = Bench(:canteen, Plan.steady(8)), specks = Motes()
+  for _ in 0..152 {
+    twin.step()
+    specks.step(twin)
+  }
+
+  spark = specks.all.last_where(mote => mote.kind == :spark) else panic("no column has snapped")
+  expect is_pale(seen_at(tab, spark.at.x, spark.at.y))
+  drop = specks.all
+      .filter(mote => mote.kind == :spray and 1 < mote.at.x < 10)
+      .max_by(mote => mote.size)
+    else panic("there's no spray")
+  color = seen_at(tab, drop.at.x, drop.at.y)
+  expect color.g > color.r + 40
 }
 
 fn is_red(color: TestColor) -> Bool { color.r > 150 and color.r > 2 * color.g }

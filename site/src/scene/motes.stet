@@ -12,19 +12,19 @@ import ./paint { Brush, brush_at, bump }
 
 const seconds = F32(tick_seconds)
 const surface = F32(oil.depth)
-const oil_green = rgb(0.25, 0.7, 0.62)
+const oil_green = rgb(0.12, 0.5, 0.45)
 
 // A bead has snapped out of its column if it shoots sideways just after carrying a heavy load.
 const snapping_load = 700.0
 const snapping_speed = 4.8
 
-type Kind = spark | bubble | spray | glitter
+pub type Kind = spark | bubble | spray | glitter
 
 // `life` runs down from 1 to 0.
-data Mote { kind: Kind, at: Vec2, velocity: Vec2, size: F32, life: F32 = 1 }
+pub data Mote { kind: Kind, at: Vec2, velocity: Vec2, size: F32, life: F32 = 1 }
 
 // `recent_loads` is indexed by a bead's id.
-pub type Motes { all: List<Mote> = [], recent_loads: List<F64>, rolls: Int = 0 }
+pub type Motes { pub readonly all: List<Mote> = [], recent_loads: List<F64>, rolls: Int = 0 }
 
 pub fn Motes.new() -> Motes { Motes { recent_loads: List.filled(bead_count, 0.0) } }
 

@@ -98,6 +98,7 @@ fn Scene.draw_bench(self, edit pass: RenderPass, bench: Bench) {
   @draw_instruments(edit pass, bench)
   beads.draw(edit pass, beads.looks(bench.rig))
   if bench.rod is some(center) { tank.draw_rod(edit pass, center.to_f32()) }
+  @motes.draw(edit pass)
   carrier.draw_back(edit pass, bench.cup())
   if @wreck is some(broken) {
     broken.draw(edit pass, carrier.origin())
@@ -107,7 +108,6 @@ fn Scene.draw_bench(self, edit pass: RenderPass, bench: Bench) {
 
   weights.draw(edit pass, bench.attempt, carrier.origin())
   carrier.draw_front(edit pass)
-  @motes.draw(edit pass)
   @tank.draw_front(edit pass, height)
 }
 
