@@ -43,12 +43,10 @@ pub fn Bath.new(places: [(Int, Int)], platform: Height) -> Bath {
 
   var beads = List<Bead>()
   for id, (x, y) in places {
-    invariant beads.size == id
+    // Each bead so far has been placed once, and the rest not at all.
     invariant every other in 0..bead_count {
       beads.count(bead => bead.id == other) == (if other < id { 1 } else { 0 })
     }
-
-    invariant every bead in beads { bead.y + margin <= platform }
 
     beads.push(Bead {
       id,

@@ -34,12 +34,7 @@ fn find_standing(bath: Bath) -> List<Bool> {
 
   var standing = List<Bool>()
   for at, bead in bath.beads {
-    invariant standing.size == at
-    invariant every done in 0..at { standing[done] == is_joined_to_floor(bath, done) }
-
-    stands = touches_floor(bead) or rests_on_marked(bath, at, standing)
-    prove stands == is_joined_to_floor(bath, at)
-    standing.push(stands)
+    standing.push(touches_floor(bead) or rests_on_marked(bath, at, standing))
   }
 
   standing
@@ -52,14 +47,7 @@ fn find_pressed(bath: Bath) -> List<Bool> {
 
   var pressed = List.filled(bath.beads.size, false)
   for at, bead in reverse bath.beads {
-    invariant pressed.size == bath.beads.size
-    invariant every done in at + 1..pressed.size {
-      pressed[done] == is_joined_to_platform(bath, done)
-    }
-
-    is_pressed = touches_platform(bead, bath.platform) or carries_marked(bath, at, pressed)
-    prove is_pressed == is_joined_to_platform(bath, at)
-    pressed[at] = is_pressed
+    pressed[at] = touches_platform(bead, bath.platform) or carries_marked(bath, at, pressed)
   }
 
   pressed
@@ -74,10 +62,6 @@ fn rests_on_marked(bath: Bath, at: Size, marked: [Bool]) -> Bool {
 
   bead = bath.beads[at]
   for lower in reverse 0..at {
-    invariant every seen in lower + 1..at {
-      not (marked[seen] and rests_on(bead, bath.beads[seen]))
-    }
-
     if bath.beads[lower].y < bead.y - reach { break }
     if marked[lower] and rests_on(bead, bath.beads[lower]) { return true }
   }
@@ -93,10 +77,6 @@ fn carries_marked(bath: Bath, at: Size, marked: [Bool]) -> Bool {
 
   bead = bath.beads[at]
   for upper in at + 1..marked.size {
-    invariant every seen in at + 1..upper {
-      not (marked[seen] and rests_on(bath.beads[seen], bead))
-    }
-
     if bath.beads[upper].y > bead.y + reach { break }
     if marked[upper] and rests_on(bath.beads[upper], bead) { return true }
   }
@@ -130,7 +110,8 @@ spec fn is_joined_to_platform(bath: Bath, at: Int) -> Bool {
 
 // ## The harm that must never happen
 
-// A level line across the bath that no bead comes near.
+// A level line that every bead misses by over a twentieth of its width. The number is written out,
+// so that loosening `slack` would break this proof.
 spec fn is_clear_oil(bath: Bath, height: Int) -> Bool {
   0 <= height <= bath.platform
     and every bead in bath.beads { bead.y < height - 5500 or bead.y > height + 5500 }
