@@ -7,12 +7,16 @@ import ./scene/motes { Motes }
 
 with test_tabs
 
+// The time limits are long because tests that draw in software slow each other down a great deal.
+
 // Drawing in software is slow, so it's only switched on for the frames that a test looks at.
+// There are four ticks to a frame, and looking takes one frame.
 fn open_world() -> BrowserTab {
   tab = open_blank_tab()
   tab.add_gpu()
   tab.resize(1100, 600)
   tab.set_gpu_drawing(false)
+  tab.set_frame_rate(15)
   tab.visit("/")
   tab
 }
@@ -20,7 +24,7 @@ fn open_world() -> BrowserTab {
 fn look_after(tab: BrowserTab, time: Duration) {
   wait(time)
   tab.set_gpu_drawing(true)
-  wait(34ms)
+  wait(67ms)
   tab.set_gpu_drawing(false)
 }
 
@@ -38,18 +42,24 @@ fn seen_at(tab: BrowserTab, x: F32, y: F32) -> TestColor {
   tab.color_at(css("canvas"), left, top)
 }
 
+// The page opens with a try that spends 8 units a tick, so its battery is also its clock.
+fn ticks_so_far(tab: BrowserTab) -> Int {
+  charge = tab.texts(css(".charge b"))[0].replace(",", "").to_int() else panic("no charge is shown")
+  (4000 - charge) / 8
+}
+
 fn is_gold(color: TestColor) -> Bool { color.r > 140 and color.r > color.g > color.b }
 
 fn is_blue(color: TestColor) -> Bool { color.b > 120 and color.b > color.r + 15 }
 
 test "each bead is drawn where it is, and in gold only if it bears weight" {
-  set_time_limit(8m)
+  set_time_limit(30m)
   tab = open_world()
   look_after(tab, 3s)
 
   // The same try, run outside the page.
   var twin = Bench(:canteen, Plan.steady(8))
-  for _ in 0..182 { twin.step() }
+  for _ in 0..ticks_so_far(tab) { twin.step() }
   looks = beads.looks(twin.rig)
   (bearing, idle) =
     (looks.filter(look => look.is_bearing), looks.filter(look => not look.is_bearing))
@@ -59,12 +69,12 @@ test "each bead is drawn where it is, and in gold only if it bears weight" {
 }
 
 test "sparks and spray are drawn where they fly" {
-  set_time_limit(8m)
+  set_time_limit(30m)
   tab = open_world()
   look_after(tab, 2500ms)
 
   var twin = Bench(:canteen, Plan.steady(8)), specks = Motes()
-  for _ in 0..152 {
+  for _ in 0..ticks_so_far(tab) {
     twin.step()
     specks.step(twin)
   }
@@ -82,7 +92,7 @@ test "sparks and spray are drawn where they fly" {
 fn is_red(color: TestColor) -> Bool { color.r > 150 and color.r > 2 * color.g }
 
 test "the oil is in its tank, on a table, in front of a wall" {
-  set_time_limit(8m)
+  set_time_limit(30m)
   tab = open_world()
   look_after(tab, 5s)
   (wall, wood, oil) = (seen_at(tab, 8, 50), seen_at(tab, -7, -10), seen_at(tab, 8, 29))
@@ -93,7 +103,7 @@ test "the oil is in its tank, on a table, in front of a wall" {
 }
 
 test "the coils glow only while the magnet is on" {
-  set_time_limit(8m)
+  set_time_limit(30m)
   tab = open_world()
   look_after(tab, 1s)
   expect seen_at(tab, 11.2, -4).b > 80
@@ -104,7 +114,7 @@ test "the coils glow only while the magnet is on" {
 fn is_pale(color: TestColor) -> Bool { min(color.r, min(color.g, color.b)) > 150 }
 
 test "the platform carries the cup down into the oil" {
-  set_time_limit(8m)
+  set_time_limit(30m)
   tab = open_world()
   look_after(tab, 100ms)
   expect is_pale(seen_at(tab, 27, 46)) and is_pale(seen_at(tab, 8, 39.2))
@@ -114,7 +124,7 @@ test "the platform carries the cup down into the oil" {
 }
 
 test "the battery drains as the magnet runs, and the gauge's needle follows the force" {
-  set_time_limit(8m)
+  set_time_limit(30m)
   tab = open_world()
 
   // The cup is falling freely, and 92 ticks have cost 8 each.
@@ -136,7 +146,7 @@ test "the battery drains as the magnet runs, and the gauge's needle follows the 
 }
 
 test "the rod is drawn under the pointer, for as long as that's held down" {
-  set_time_limit(8m)
+  set_time_limit(30m)
   tab = open_world()
   (left, top) = on_canvas(tab, vec2(15, 22))
   tab.point_at(css("canvas"), left, top)
@@ -192,7 +202,7 @@ fn drop_with(tab: BrowserTab, marks: [(Int, Int)]) {
 }
 
 test "each try is explained, leaves a trace and a row, and can be brought back" {
-  set_time_limit(8m)
+  set_time_limit(30m)
   tab = open_world()
   expect tab.is_visible("Each try will leave its trace here.")
   drop_with(tab, [(0, 7), (35, 7)])
@@ -225,7 +235,7 @@ test "each try is explained, leaves a trace and a row, and can be brought back" 
 fn is_tea(color: TestColor) -> Bool { color.r > 110 and color.r > color.b + 30 }
 
 test "a broken cup lies in a puddle of tea, and is whole again for the next try" {
-  set_time_limit(8m)
+  set_time_limit(30m)
   tab = open_world()
   drop_with(tab, [(0, 0), (35, 0)])
   look_after(tab, 3s)
@@ -255,7 +265,7 @@ test "each cup has its own terms" {
 }
 
 test "a cup that's caught under its weights earns stars, which outlast a reload" {
-  set_time_limit(8m)
+  set_time_limit(30m)
   tab = open_world()
   choose_cup(tab, "Imperial")
   drop_with(tab, [(10, 11), (13, 11), (16, 8), (24, 11), (35, 9)])
@@ -270,7 +280,7 @@ test "a cup that's caught under its weights earns stars, which outlast a reload"
 }
 
 test "the page plays by itself until the player draws, and earns no stars by it" {
-  set_time_limit(8m)
+  set_time_limit(30m)
   tab = open_world()
   wait(7s)
   expect tab.texts(css(".verdict h2")) == ["Caught"]
@@ -287,7 +297,7 @@ test "the page plays by itself until the player draws, and earns no stars by it"
 }
 
 test "keys work the buttons, and a try plays out with the sound on" {
-  set_time_limit(8m)
+  set_time_limit(30m)
   tab = open_world()
   tab.press("s")
   expect tab.attribute("Sound", "aria-pressed") == "true"
@@ -309,6 +319,19 @@ test "on a phone, the scene, the drawing and the button are all in sight" {
   expect scenery.width == 390.0 and not scenery.overlaps(drawing)
   expect button.y + button.height < 800.0 and not tab.overflows_horizontally(css("html"))
   expect tab.is_visible("bearing weight")
+}
+
+test "a try waits while the GPU is lost, and then goes on" {
+  set_time_limit(30m)
+  tab = open_world()
+  wait(1s)
+  tab.lose_gpu(missing_for: 1s)
+  wait(100ms)
+  charge = tab.texts(css(".charge"))
+  wait(1s)
+  expect tab.texts(css(".charge")) == charge
+  look_after(tab, 2s)
+  expect tab.texts(css(".charge")) != charge and is_blue(seen_at(tab, -10, 0))
 }
 
 test "a browser with no GPU is told so" {

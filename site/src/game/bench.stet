@@ -9,9 +9,13 @@ import ../rules/trace { Verdict }
 import ./attempt { Attempt, start_height }
 import ./cups { Cup }
 
-const ticks_to_show_ending = 220
 const least_mixing_ticks = 30
 const settling_ticks = 20
+
+// A mishap takes longer to watch, and to explain.
+fn ticks_to_show(verdict: Verdict) -> Int {
+  if verdict == :caught { 130 } else { 220 }
+}
 
 pub type Phase = running | ended(Verdict) | mixing | settling
 
@@ -74,9 +78,9 @@ pub fn Bench.step(edit self, pointer: Vec? = none) {
   @phase_ticks += 1
   match @phase {
     :running => @run()
-    :ended(_) => {
+    :ended(verdict) => {
       @rig.step(Drive { support: @support(), rod: @rod })
-      if @phase_ticks == ticks_to_show_ending { @start_over(@cup(), is_rehearsal: true) }
+      if @phase_ticks == ticks_to_show(verdict) { @start_over(@cup(), is_rehearsal: true) }
     }
     :mixing => {
       @rig.step(Drive { support: @support(), churn: min(F64(@phase_ticks) / 10.0, 1.0), rod: @rod })

@@ -1,4 +1,4 @@
-// The shelves on the wall. Each holds a dim shape until its cup has been caught.
+// The shelves on the wall. A cup stands there in the dark until it has been caught.
 import gpu
 import graphics { RenderPass }
 import shading { Quad, Vec2, abs, rgb, vec2 }
@@ -45,11 +45,7 @@ fn Shelf.paint(self, edit brush: Brush) {
 
   var small = Brush { at: at / scale, pixel_size: brush.pixel_size / scale }
   china.paint_cup(edit small, @cup, false)
-  shown = if @is_won {
-    (small.color.rgb() * 0.8).with_alpha(small.color.a)
-  } else {
-    rgb(0.006, 0.002, 0.005).opaque() * (0.75 * small.color.a)
-  }
-
+  light = if @is_won { rgb(0.8, 0.8, 0.8) } else { rgb(0.045, 0.024, 0.036) }
+  shown = (small.color.rgb() * light).with_alpha(small.color.a)
   brush.color = shown + brush.color * (1 - shown.a)
 }
