@@ -211,6 +211,7 @@ test "each try is explained, leaves a trace and a row, and can be brought back" 
   expect trace.starts_with("31,98.0 ")
     and trace.contains(" 130,138.0 ")
     and trace.split(' ').list().size == 360
+  expect (tab.attribute(css("polyline.height"), "points") else "").starts_with("31,58.0 ")
   expect tab.attribute(css(".breaking"), "height") == "16"
 
   drop_with(tab, [(0, 20), (35, 20)])
@@ -273,6 +274,9 @@ test "a cup that's caught under its weights earns stars, which outlast a reload"
   expect tab.texts(css(".verdict h2")) == ["Caught ★☆☆"]
   expect [5, 12, 43, 50].all(x => is_gold(seen_at(tab, F32(x), 22.5)))
 
+  // It's the red cup that's under the jar.
+  expect [24, 25, 31].all(x => seen_at(tab, F32(x), 28).r > seen_at(tab, F32(x), 28).b + 40)
+
   // The cup is on its shelf, and the one above it is still a shadow.
   expect seen_at(tab, 65.5, 42).r > 120 and seen_at(tab, 65.5, 54.5).r < 40
   tab.reload()
@@ -305,6 +309,8 @@ test "keys work the buttons, and a try plays out with the sound on" {
   tab.press("d")
   wait(4s)
   expect tab.texts(css(".verdict h2")) == ["Shattered"]
+  look_after(tab, 2s)
+  expect is_tea(seen_at(tab, 28, 17.2)) and not is_pale(seen_at(tab, 27, 24.6))
   tab.click("Sound")
   expect tab.attribute("Sound", "aria-pressed") == "false"
   tab.press("w")
