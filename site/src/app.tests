@@ -193,12 +193,16 @@ test "the arrow keys draw too" {
   expect tab.texts(css("#cost")) == ["Costs 20 of 4,000"]
 }
 
+fn wait_for_verdict(tab: BrowserTab) {
+  while tab.count(css(".verdict")) == 0 { wait(200ms) }
+}
+
 // Runs the try to its verdict.
 fn drop_with(tab: BrowserTab, marks: [(Int, Int)]) {
   draw_through(tab, [(0, 0), (35, 0)])
   draw_through(tab, marks)
   tab.click("Drop the cup")
-  while tab.count(css(".verdict")) == 0 { wait(200ms) }
+  wait_for_verdict(tab)
 }
 
 test "each try is explained, leaves a trace and a row, and can be brought back" {
@@ -342,4 +346,140 @@ test "a try waits while the GPU is lost, and then goes on" {
 
 test "a browser with no GPU is told so" {
   expect open_tab("/").is_visible("This page needs WebGPU.")
+}
+
+// ## Drawing during a try
+// Bars are numbered from 1 here, as a player would count them.
+
+fn set_bars(tab: BrowserTab, first: Int, last: Int, strength: Int) {
+  draw_through(tab, [(first - 1, strength), (last - 1, strength)])
+}
+
+fn number_in(tab: BrowserTab, selector: Str, name: Str) -> Int {
+  tab.attribute(css(selector), name)?.to_int() else panic("{selector} has no {name}")
+}
+
+fn bars_shown(tab: BrowserTab) -> List<Int> {
+  List.filled_by(36, slot => number_in(tab, ".bar[x='{31 + slot * 10}']", "height") / 6)
+}
+
+fn playhead(tab: BrowserTab) -> Int { number_in(tab, "#drawing .playhead", "x1") - 30 }
+
+// Stops near the middle of the bar.
+fn play_into_bar(tab: BrowserTab, bar: Int) {
+  while playhead(tab) < bar * 10 - 7 { wait(66ms) }
+  expect playhead(tab) < bar * 10
+}
+
+fn drop_steady(tab: BrowserTab, strength: Int) {
+  set_bars(tab, 1, 36, strength)
+  tab.click("Drop the cup")
+}
+
+// Runs the try to its verdict, and reads its row.
+fn finished_row(tab: BrowserTab) -> Text {
+  wait_for_verdict(tab)
+  tab.texts(css(".tries td"))[1..4].join(", ")
+}
+
+// Drops the drawing that's on the chart, which has to repeat the try that has just ended.
+fn expect_same_try_again(tab: BrowserTab) {
+  lines = css("polyline.weight")
+  (row, trace) = (finished_row(tab), tab.attribute(lines, "points"))
+  tab.click("Drop the cup")
+  expect finished_row(tab) == row
+  expect trace is not none and tab.attribute(lines, "points") == trace
+}
+
+test "redrawing behind the playhead changes the chart, but not the try's drawing" {
+  set_time_limit(30m)
+  tab = open_world()
+  drop_steady(tab, 8)
+  play_into_bar(tab, 30)
+  set_bars(tab, 13, 24, 4)
+  expect tab.texts(css("#cost")) == ["Costs 2,400 of 4,000"]
+  expect bars_shown(tab) == List.filled(12, 8) + List.filled(12, 4) + List.filled(12, 8)
+  expect finished_row(tab) == "Caught, 1.76×, 2,880"
+  expect tab.texts(css("#cost")) == ["Costs 2,400 of 4,000"]
+
+  tab.click("Bring back drawing 1")
+  expect bars_shown(tab) == List.filled(36, 8)
+  expect_same_try_again(tab)
+}
+
+test "redrawing from the bar that's playing counts from the next bar, by pointer or by keys" {
+  set_time_limit(30m)
+  tab = open_world()
+  drop_steady(tab, 8)
+  play_into_bar(tab, 16)
+  if each("pointer", "keys") == "pointer" {
+    set_bars(tab, 16, 36, 10)
+  } else {
+    for _ in 16..=36 {
+      for key in ["up", "up", "left"] { tab.press_in(css("#drawing"), key) }
+    }
+  }
+
+  expect finished_row(tab) == "Caught, 2.28×, 3,280"
+  expect tab.texts(css("#cost")) == ["Costs 3,300 of 4,000"]
+
+  tab.click("Bring back drawing 1")
+  expect bars_shown(tab) == List.filled(16, 8) + List.filled(20, 10)
+  expect tab.texts(css("#cost")) == ["Costs 3,280 of 4,000"]
+  expect_same_try_again(tab)
+}
+
+test "redrawing ahead of the playhead counts in this try" {
+  set_time_limit(30m)
+  tab = open_world()
+  drop_steady(tab, 8)
+  play_into_bar(tab, 7)
+  set_bars(tab, 25, 36, 6)
+  expect finished_row(tab) == "Caught, 1.76×, 2,640"
+
+  tab.click("Bring back drawing 1")
+  expect_same_try_again(tab)
+}
+
+test "redrawing bars that the try never reaches is kept, up to the moment when it ends" {
+  set_time_limit(30m)
+  tab = open_world()
+  drop_steady(tab, 20)
+  play_into_bar(tab, 7)
+  set_bars(tab, 1, 3, 0)
+  set_bars(tab, 19, 36, 0)
+  expect finished_row(tab) == "Shattered, 2.66×, 2,640"
+
+  set_bars(tab, 30, 36, 5)
+  tab.click("Bring back drawing 1")
+  expect bars_shown(tab) == List.filled(18, 20) + List.filled(18, 0)
+  expect tab.texts(css("#cost")) == ["Costs 3,600 of 4,000"]
+}
+
+test "redrawing by bringing a drawing back leaves the bars that have been played" {
+  set_time_limit(30m)
+  tab = open_world()
+  set_bars(tab, 1, 36, 8)
+  set_bars(tab, 13, 24, 4)
+  tab.click("Drop the cup")
+  expect finished_row(tab) == "Hit bottom, 5.73×, 1,552"
+
+  drop_steady(tab, 8)
+  play_into_bar(tab, 30)
+  tab.click("Bring back drawing 1")
+  expect tab.texts(css("#cost")) == ["Costs 2,400 of 4,000"]
+  expect finished_row(tab) == "Caught, 1.76×, 2,880"
+  tab.click("Bring back drawing 2")
+  expect bars_shown(tab) == List.filled(36, 8)
+}
+
+test "redrawing doesn't lose the bars that a flat battery couldn't pay for" {
+  set_time_limit(30m)
+  tab = open_world()
+  drop_steady(tab, 12)
+  expect finished_row(tab) == "Caught, 2.56×, 4,000"
+
+  set_bars(tab, 1, 36, 3)
+  tab.click("Bring back drawing 1")
+  expect bars_shown(tab) == List.filled(36, 12)
 }
