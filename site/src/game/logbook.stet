@@ -1,19 +1,22 @@
 // The tries that have been made so far.
 import ../rules/plan { Plan }
-import ../rules/trace { Trace, Verdict }
+import ../rules/trace { Trace, Verdict, is_played_from }
 import ./attempt { Attempt }
 import ./cups { Cup }
 
 const most_entries = 60
 
-pub data Entry {
-  key number: Int,
-  cup: Cup,
-  plan: Plan,
-  trace: Trace,
-  verdict: Verdict,
-  spent: Size,
+pub type Entry {
+  pub readonly key number: Int,
+  pub readonly cup: Cup,
+  pub readonly plan: Plan,
+  pub readonly trace: Trace,
+  pub readonly verdict: Verdict,
+  pub readonly spent: Size,
 }
+  // The drawing that's kept accounts for every tick of the trace, and for the charge.
+  claim is_played_from(@trace.samples, @plan, @cup.battery)
+  claim @spent == @trace.samples.sum(sample => Int(sample.strength))
 
 // The oldest entry comes first.
 pub type Logbook { pub readonly entries: List<Entry> = [] }

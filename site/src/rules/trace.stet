@@ -2,7 +2,7 @@
 import fields { Fields }
 import ./bath { Height, stop_height }
 import ./battery { Strength }
-import ./plan { tick_count }
+import ./plan { Plan, tick_count, ticks_per_slot }
 
 // One tick. `force` is what the cup felt, in hundredths of its own weight.
 pub data Sample { strength: Strength, force: Int, platform: Height }
@@ -18,6 +18,16 @@ pub type Trace { pub readonly limit: Int, pub readonly samples: List<Sample> = [
 
 spec fn is_safe(sample: Sample, limit: Int) -> Bool {
   sample.force <= limit and sample.platform > stop_height
+}
+
+// In every tick the magnet had its bar's strength, or else all that was left in the battery.
+pub spec fn is_played_from(samples: [Sample], plan: Plan, capacity: Int) -> Bool {
+  every tick in 0..samples.size {
+    samples[tick].strength == min(
+      plan.strengths[tick / ticks_per_slot],
+      capacity - samples[..tick].sum(sample => Int(sample.strength)),
+    )
+  }
 }
 
 pub fn Trace.new(limit: Int) -> Trace { Trace { limit } }
