@@ -35,11 +35,11 @@ pub fn step(pointer: Vec?) {
 
 fn note(verdict: Verdict) {
   if edit @touring is some(shown) {
-    shown.log.add(@world.attempt, @world.plan, verdict)
+    shown.log.add(@world.attempt, verdict)
     return
   }
 
-  @log.add(@world.attempt, @world.plan, verdict)
+  @log.add(@world.attempt, verdict)
   (tried, spent) = (@cup, @world.attempt.battery.spent)
   if verdict == :caught { @saved.change(it => it.note_catch(tried, spent)) }
 }
@@ -65,7 +65,7 @@ fn take_over() {
   @world.start_over(@cup, is_rehearsal: true)
 }
 
-// A stroke counts at once, so it can change the rest of a try that's under way.
+// A stroke shows at once, but a try that's under way only heeds what's ahead of its playhead.
 pub fn draw(from: Mark, to: Mark) {
   take_over()
   @world.plan.draw(from, to)
@@ -82,7 +82,7 @@ pub fn bring_back(number: Int) {
   take_over()
 }
 
-// A cup that has been tried comes back with its last drawing.
+// A cup that has been tried comes back with the drawing that its last try played.
 pub fn choose(chosen: Cup) {
   take_over()
   @world.start_over(chosen, is_rehearsal: true)

@@ -4,22 +4,26 @@ import ../physics/oil
 import ../physics/rig { Rig }
 import ../physics/solver { Drive, Support }
 import ../rules/battery { Battery }
-import ../rules/plan { Plan }
-import ../rules/trace { Sample, Trace }
+import ../rules/plan { Plan, slot_count, ticks_per_slot }
+import ../rules/trace { Sample, Trace, is_played_from }
 import ./cups { Cup }
 
 // The hoist lets go at this tick, so the magnet has a head start.
 pub const release_tick = 30
 
 // In a rehearsal, the magnet follows the drawing but the hoist never lets go.
+// `plan` has each bar as it was when the playhead entered it, and those ahead as they last stood.
 pub type Attempt {
   pub readonly cup: Cup,
   pub readonly is_rehearsal: Bool,
   pub readonly battery: Battery,
   pub readonly trace: Trace,
+  pub readonly plan: Plan = Plan.steady(0),
 }
   // The battery has paid for exactly what the magnet has done.
   claim @battery.spent == @trace.samples.sum(sample => Int(sample.strength))
+  claim @battery.capacity == @cup.battery
+  claim is_played_from(@trace.samples, @plan, @cup.battery)
 
 pub fn Attempt.new(cup: Cup, is_rehearsal: Bool = false) -> Attempt {
   Attempt { cup, is_rehearsal, battery: Battery(cup.battery), trace: Trace(cup.limit) }
@@ -27,17 +31,32 @@ pub fn Attempt.new(cup: Cup, is_rehearsal: Bool = false) -> Attempt {
 
 pub fn Attempt.ticks(self) -> Size { @trace.samples.size }
 
-pub fn Attempt.step(edit self, edit rig: Rig, plan: Plan, rod: Vec? = none) {
+// The bar that the playhead is in, which it enters as soon as the one before has been played.
+pub fn Attempt.playing_slot(self) -> Size { @ticks() / ticks_per_slot }
+
+// `drawing` is what's on the chart now.
+pub fn Attempt.step(edit self, edit rig: Rig, drawing: Plan, rod: Vec? = none) {
   require @trace.verdict() is none
+
+  // Once the playhead has set off, only the bars that begin ahead of it follow the chart.
+  claim every slot in 0..slot_count {
+    if old @ticks() == 0 or slot * ticks_per_slot > old @ticks() {
+      @plan.strengths[slot] == drawing.strengths[slot]
+    } else {
+      @plan.strengths[slot] == (old @plan).strengths[slot]
+    }
+  }
 
   // The beads feel the strength that was just paid for, and for one tick only.
   claim before Rig.step(_, drive) { last Battery.pay(_, _) returned drive.strength }
   claim Rig.step.calls.size == 1
   claim @battery.spent
-    == old @battery.spent + min(plan.strength_at(old @ticks()), old @battery.charge)
+    == old @battery.spent + min(@plan.strength_at(old @ticks()), old @battery.charge)
 
+  entered = if @ticks() == 0 { 0 } else { @playing_slot() + 1 }
+  @plan = @plan.continued_by(drawing, entered)
   support = @support()
-  strength = @battery.pay(plan.strength_at(@ticks()))
+  strength = @battery.pay(@plan.strength_at(@ticks()))
   rig.step(Drive { strength, support, rod })
   force = (rig.felt * 100.0).round().to_int_clamped()
   @trace.record(Sample { strength, force, platform: rig.bath.platform })

@@ -61,3 +61,15 @@ test "switching the magnet off doesn't kick the cup" {
   expect samples[300..320].all(sample => sample.force <= samples[299].force)
   expect played(:kintsugi, Plan.steady(9)).trace.verdict() == :bottomed
 }
+
+test "a bar stops following the chart as soon as it's lit, in a rehearsal too" {
+  (redrawn_at, bars_kept) = each((0, 0), (1, 1), (9, 1), (10, 2), (11, 2), (19, 2), (20, 3))
+  var attempt = Attempt(:canteen, is_rehearsal: each(false, true)), rig = Rig(38.0)
+  for tick in 0..40 {
+    attempt.step(edit rig, Plan.steady(if tick < redrawn_at { 8 } else { 3 }))
+  }
+
+  expect attempt.plan.strengths == List.filled(bars_kept, 8) + List.filled(36 - bars_kept, 3)
+  expect attempt.trace.samples.map(sample => sample.strength)
+    == List.filled(10 * bars_kept, 8) + List.filled(40 - 10 * bars_kept, 3)
+}

@@ -1,3 +1,5 @@
+import ../rules/plan { Mark }
+
 fn finish_phase(edit bench: Bench) -> Phase {
   phase = bench.phase
   for _ in 0..400 {
@@ -47,4 +49,25 @@ test "rough handling never blows the bath up, or spoils the next try" {
   for _ in 0..2 { _ = finish_phase(edit bench) }
   places = bench.rig.bath.beads.map(rig.center_of)
   expect places == Rig(38.0).bath.beads.map(rig.center_of)
+}
+
+test "what's drawn behind the playhead counts from the next rehearsal" {
+  var bench = Bench(:canteen, Plan.steady(20))
+  bench.step()
+  bench.plan.draw(Mark { slot: 0, strength: 5 }, Mark { slot: 0, strength: 5 })
+  bench.step()
+  expect bench.strength() == 20
+  for _ in 0..4 { _ = finish_phase(edit bench) }
+  bench.step()
+  expect bench.attempt.is_rehearsal and bench.strength() == 5
+}
+
+test "what's drawn while the beads are being mixed counts from the first bar" {
+  var bench = Bench(:canteen, Plan.steady(20))
+  bench.start_over(:canteen)
+  expect finish_phase(edit bench) == :settling
+  bench.plan = Plan.steady(5)
+  expect finish_phase(edit bench) == :running
+  bench.step()
+  expect bench.strength() == 5
 }

@@ -23,13 +23,17 @@ pub type Logbook { pub readonly entries: List<Entry> = [] }
 
 pub fn Logbook.new() -> Logbook { Logbook {} }
 
-pub fn Logbook.add(edit self, attempt: Attempt, plan: Plan, verdict: Verdict) {
+pub fn Logbook.add(edit self, attempt: Attempt, verdict: Verdict) {
+  claim @entries.last() is some(entry)
+    and entry.plan == attempt.plan
+    and entry.trace == attempt.trace
+
   number = (@entries.last()?.number else 0) + 1
   if @entries.size == most_entries { _ = @entries.remove(0) }
   @entries.push(Entry {
     number,
     cup: attempt.cup,
-    plan,
+    plan: attempt.plan,
     trace: attempt.trace,
     verdict,
     spent: attempt.battery.spent,

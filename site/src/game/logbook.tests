@@ -4,7 +4,7 @@ import ./bench { Bench }
 
 test "a long session forgets its oldest tries, and goes on counting" {
   var log = Logbook()
-  for _ in 0..70 { log.add(Attempt(:canteen), Plan.steady(0), :bottomed) }
+  for _ in 0..70 { log.add(Attempt(:canteen), :bottomed) }
   expect log.entries.map(entry => entry.number) == List.filled_by(60, k => k + 11)
 }
 
@@ -27,7 +27,7 @@ test "whatever is drawn during a try, its entry has the bars that it met, and th
   }
 
   var log = Logbook()
-  log.add(bench.attempt, bench.plan, bench.fresh_verdict() else panic("the try hasn't ended"))
+  log.add(bench.attempt, bench.fresh_verdict() else panic("the try hasn't ended"))
   entry = log.entries[0]
 
   var again = Bench(cup, entry.plan)

@@ -83,7 +83,7 @@ pub view MagnetChart() {
 }
 
 view Bars(flat_at: Int?) {
-  live playing = session.world.attempt.ticks() / ticks_per_slot
+  live playing = session.world.attempt.playing_slot()
 
   for slot, strength in session.drawing.strengths key slot {
     <rect

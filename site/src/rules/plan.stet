@@ -25,6 +25,13 @@ pub fn Plan.through(corners: [(Slot, Strength)]) -> Plan {
   plan
 }
 
+// Keeps this many slots from the start, and takes the rest from the other drawing.
+pub fn Plan.continued_by(self, other: Plan, kept: Size) -> Plan {
+  require kept <= slot_count
+
+  Plan { strengths: @strengths[..kept] + other.strengths[kept..] }
+}
+
 // The magnet is off once the drawing has ended.
 pub fn Plan.strength_at(self, tick: Size) -> Strength {
   if tick < tick_count { @strengths[tick / ticks_per_slot] } else { 0 }
