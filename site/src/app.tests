@@ -1,5 +1,5 @@
 import shading { Vec2, vec2 }
-import test_tabs { BrowserTab, TestColor, css, open_blank_tab, open_tab, wait }
+import test_tabs { BoundingBox, BrowserTab, TestColor, css, open_blank_tab, open_tab, wait }
 import ./game/bench { Bench }
 import ./rules/plan { Plan }
 import ./scene/beads
@@ -482,4 +482,39 @@ test "redrawing doesn't lose the bars that a flat battery couldn't pay for" {
   set_bars(tab, 1, 36, 3)
   tab.click("Bring back drawing 1")
   expect bars_shown(tab) == List.filled(36, 12)
+}
+
+// ## The key to the colors
+
+fn is_in_window(box: BoundingBox, width: Int, height: Int) -> Bool {
+  0.0 <= box.x <= F64(width) - box.width and 0.0 <= box.y <= F64(height) - box.height
+}
+
+fn bath_box(tab: BrowserTab) -> BoundingBox {
+  (x, y) = on_canvas(tab, vec2(0, F32(oil.depth)))
+  (right, bottom) = on_canvas(tab, vec2(F32(oil.width), 0))
+  BoundingBox { x, y, width: right - x, height: bottom - y }
+}
+
+fn expect_key_in_sight(tab: BrowserTab, width: Int, height: Int) {
+  tab.resize(width, height)
+  tab.scroll_by(css("aside"), 0.0, -2000.0)
+  others = tab.bounding_boxes(css("figure, .tries, .charge, .activity, .verdict")) + [bath_box(tab)]
+  for word in ["loose", "magnetized", "bearing weight"] {
+    box = tab.bounding_box(css("span", text: word))
+    expect tab.is_visible(word) and is_in_window(box, width, height)
+    expect not others.any(other => other.overlaps(box))
+  }
+}
+
+test "the key to the colors stays in sight, however many tries are listed" {
+  set_time_limit(30m)
+  tab = open_world()
+  expect_key_in_sight(tab, 1280, 720)
+  for count in 1..=8 {
+    drop_steady(tab, 20)
+    wait_for_verdict(tab)
+    expect tab.is_visible("Bring back drawing {count}")
+    expect_key_in_sight(tab, 1280, 720)
+  }
 }
