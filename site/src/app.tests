@@ -507,14 +507,25 @@ fn expect_key_in_sight(tab: BrowserTab, width: Int, height: Int) {
   }
 }
 
+fn expect_key_in_sight_in_any_window(tab: BrowserTab) {
+  for width in [1920, 1280, 1024, 844, 667, 390, 360] {
+    for height in [1080, 800, 720, 568, 375] {
+      // No screen is small both ways.
+      if width + height > 900 { expect_key_in_sight(tab, width, height) }
+    }
+  }
+}
+
 test "the key to the colors stays in sight, however many tries are listed" {
   set_time_limit(30m)
   tab = open_world()
-  expect_key_in_sight(tab, 1280, 720)
+  expect_key_in_sight_in_any_window(tab)
   for count in 1..=8 {
     drop_steady(tab, 20)
     wait_for_verdict(tab)
     expect tab.is_visible("Bring back drawing {count}")
     expect_key_in_sight(tab, 1280, 720)
   }
+
+  expect_key_in_sight_in_any_window(tab)
 }
