@@ -31,6 +31,7 @@ aside {
 }
 aside > * { flex: none; }
 aside > p { margin: 0; }
+.hint { margin-top: auto; }
 h1 { font-size: 1.35rem; font-weight: 500; color: #f7e6c8; }
 .actions .primary { flex: 1; }
 
@@ -40,7 +41,8 @@ h1 { font-size: 1.35rem; font-weight: 500; color: #f7e6c8; }
 .cups p { margin: 0; }
 .stars { color: var(--weight); }
 
-.legend { display: flex; flex-wrap: wrap; gap: 0.1rem 1rem; margin-top: auto; }
+/* The key is one line on the table's edge, which the scene always shows below the bath. */
+.legend { bottom: 0.4rem; left: 50%; translate: -50%; display: flex; gap: 1em; white-space: nowrap; font-size: clamp(0.75rem, 1.1vw, 1em); }
 .legend i {
   display: inline-block;
   width: 0.75em;
@@ -85,10 +87,11 @@ span.height { text-decoration: underline dashed; text-underline-offset: 3px; }
 aside > .tries { flex: 0 1 auto; min-height: 7.5rem; max-height: 22rem; --row-background: var(--panel); }
 .tries :is(td, th) { padding: 0.1rem 0.4rem; }
 
-.activity, .charge, .verdict { position: absolute; margin: 0; background: #140b10dd; pointer-events: none; }
+.activity, .charge, .legend, .verdict { position: absolute; margin: 0; background: #140b10dd; pointer-events: none; }
 .activity { right: 0.75rem; }
 .charge { left: 0.75rem; font-variant-numeric: tabular-nums; }
-.activity, .charge { top: 0.75rem; padding: 0.2rem 0.8rem; border-radius: 1rem; color: #e8d7c3; }
+.activity, .charge { top: 0.75rem; }
+.activity, .charge, .legend { padding: 0.2rem 0.8rem; border-radius: 1rem; color: #e8d7c3; }
 .verdict {
   top: 3rem;
   left: 50%;

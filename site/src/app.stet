@@ -6,6 +6,7 @@ import shading { vec2 }
 import site
 import ./panel/buttons
 import ./panel/caption { Caption }
+import ./panel/legend { Legend }
 import ./panel/panel { Panel }
 import ./physics/iron { Vec }
 import ./physics/oil
@@ -80,6 +81,7 @@ view Page() {
         on.pointercancel={@pointer = none}
       ></canvas>
       if @has_gpu == false { <p class="alert">"This page needs WebGPU."</p> } else { <Caption/> }
+      <Legend/>
     </div>
     <Panel/>
   </main>

@@ -4,7 +4,6 @@ import ../session
 import ./buttons { Buttons }
 import ./cup_tabs { CupTabs }
 import ./force_chart { ForceChart }
-import ./legend { Legend }
 import ./magnet_chart { MagnetChart }
 import ./tries { Tries }
 
@@ -25,7 +24,7 @@ pub view Panel() {
     } else {
       <Tries/>
     }
-    <Legend/>
+    <p class="hint muted">"Drag through the bath to snap the columns."</p>
     <tooltips.Tooltips/>
   </aside>
 }
