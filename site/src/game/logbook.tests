@@ -12,11 +12,15 @@ test "a long session forgets its oldest tries, and goes on counting" {
 test "whatever is drawn during a try, its entry has the bars that it met, and they repeat it" {
   set_time_limit(5m)
   seed = each(0..8)
+
+  // Wild strokes mostly shatter the cup, faint ones hit bottom, and even ones catch it or run flat.
+  (weakest, choices) = each((4, 11), (0, 4), (7, 2))
   cup = Cup.all[seed % Cup.all.size]
   var rng = random.new(seed), bench = Bench(cup, Plan.steady(8)), met = List<Int>()
   while bench.phase is :running {
     if rng.below(3) == 0 {
-      ends = List.filled_by(2, _ => Mark { slot: rng.below(36), strength: 4 + rng.below(11) })
+      ends =
+        List.filled_by(2, _ => Mark { slot: rng.below(36), strength: weakest + rng.below(choices) })
       bench.plan.draw(ends[0], ends[1])
     }
 
