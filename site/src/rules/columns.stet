@@ -57,7 +57,7 @@ fn find_pressed(bath: Bath) -> List<Bool> {
 fn rests_on_marked(bath: Bath, at: Size, marked: [Bool]) -> Bool {
   require at < bath.beads.size and at <= marked.size
   claim result == any lower in 0..at {
-    marked[lower] and rests_on(bath.beads[at], bath.beads[lower])
+    marked[lower] and presses_on(bath.beads[at], bath.beads[lower])
   }
 
   bead = bath.beads[at]
@@ -72,7 +72,7 @@ fn rests_on_marked(bath: Bath, at: Size, marked: [Bool]) -> Bool {
 fn carries_marked(bath: Bath, at: Size, marked: [Bool]) -> Bool {
   require at < marked.size and marked.size == bath.beads.size
   claim result == any upper in at + 1..marked.size {
-    marked[upper] and rests_on(bath.beads[upper], bath.beads[at])
+    marked[upper] and presses_on(bath.beads[upper], bath.beads[at])
   }
 
   bead = bath.beads[at]
@@ -85,6 +85,22 @@ fn carries_marked(bath: Bath, at: Size, marked: [Bool]) -> Bool {
 }
 
 // ## What bearing weight means
+// This shares no function or constant with the code above, so that one slip can't change both. A
+// bead is 10,000 wide, so a twentieth of one is 500, and a fifth is 2,000.
+
+spec fn are_in_contact(a: Bead, b: Bead) -> Bool {
+  (a.x - b.x) * (a.x - b.x) + (a.y - b.y) * (a.y - b.y) <= 10_500 * 10_500
+}
+
+spec fn presses_on(upper: Bead, lower: Bead) -> Bool {
+  are_in_contact(upper, lower) and upper.y >= lower.y + 2000
+}
+
+spec fn is_on_floor(bead: Bead) -> Bool { bead.y - 5000 <= 500 }
+
+spec fn is_against_platform(bead: Bead, bath: Bath) -> Bool {
+  bath.platform - (bead.y + 5000) <= 500
+}
 
 pub spec fn bears_weight(bath: Bath, at: Int) -> Bool {
   is_joined_to_platform(bath, at) and is_joined_to_floor(bath, at)
@@ -94,8 +110,8 @@ spec fn is_joined_to_floor(bath: Bath, at: Int) -> Bool {
   decreases at
 
   bead = bath.beads.get(at) else return false
-  touches_floor(bead) or any lower in 0..at {
-    rests_on(bead, bath.beads[lower]) and is_joined_to_floor(bath, lower)
+  is_on_floor(bead) or any lower in 0..at {
+    presses_on(bead, bath.beads[lower]) and is_joined_to_floor(bath, lower)
   }
 }
 
@@ -103,8 +119,8 @@ spec fn is_joined_to_platform(bath: Bath, at: Int) -> Bool {
   decreases bath.beads.size - at
 
   bead = bath.beads.get(at) else return false
-  touches_platform(bead, bath.platform) or any upper in at + 1..bath.beads.size {
-    rests_on(bath.beads[upper], bead) and is_joined_to_platform(bath, upper)
+  is_against_platform(bead, bath) or any upper in at + 1..bath.beads.size {
+    presses_on(bath.beads[upper], bead) and is_joined_to_platform(bath, upper)
   }
 }
 

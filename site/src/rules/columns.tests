@@ -43,3 +43,28 @@ test "a twig on a column bears nothing, and nor does a bead that lies against it
 test "a bead that's wedged between two of a column's shares the weight" {
   expect bearing_among(column_at(50_000) + [(58_600, 70_000)]) == whole_column + [14]
 }
+
+test "a column has to reach the floor" {
+  lifted = column_at(50_000).map(((x, y)) => (x, y + 500))
+  expect bearing_among(lifted) == whole_column
+  expect bearing_among(lifted.map(((x, y)) => (x, y + 1))) == []
+}
+
+// 6,300, 8,400 and 10,500 are the sides of a right triangle.
+test "a slanting gap may be a twentieth of a bead, and no more" {
+  (across, count) = each((6300, 15), (6301, 0), (-6300, 15), (-6301, 0))
+  places = List.filled_by(15, k => {
+    if k < 7 { (50_000, radius + k * diameter) } else { (50_000 + across, 3400 + k * diameter) }
+  })
+
+  expect bearing_among(places, platform: 148_400).size == count
+}
+
+test "a bead passes weight to one beside it only if it's a fifth of a bead higher" {
+  (rise, count) = each((2000, 15), (1999, 0), (0, 0))
+  places = List.filled_by(15, k => {
+    if k < 7 { (50_000, radius + k * diameter) } else { (60_000, rise - radius + k * diameter) }
+  })
+
+  expect bearing_among(places, platform: stop_height + rise).size == count
+}
