@@ -1,6 +1,8 @@
 // Which beads are shown as bearing weight.
 import ./bath { Bath, Bead, diameter, radius }
 
+part proofs/columns
+
 // Two things touch if the gap between them is at most a twentieth of a bead.
 const slack = diameter / 20
 const reach = diameter + slack
@@ -124,7 +126,65 @@ spec fn is_joined_to_platform(bath: Bath, at: Int) -> Bool {
   }
 }
 
+// ## Whole columns
+// The meaning above goes a bead at a time, and leans on the order of the bath's list. These two
+// proofs show that it comes to what a player would say.
+
+// `path` has the indexes of some of the bath's beads, from the top one down.
+spec data Column { path: [Int] }
+
+spec fn is_chain(bath: Bath, path: [Int]) -> Bool {
+  path.size > 0
+    and (every at in path { 0 <= at < bath.beads.size })
+    and every k in 1..path.size { presses_on(bath.beads[path[k - 1]], bath.beads[path[k]]) }
+}
+
+spec fn Column.spans(self, bath: Bath) -> Bool {
+  is_chain(bath, @path)
+    and is_against_platform(bath.beads[@path[0]], bath)
+    and is_on_floor(bath.beads[@path[@path.size - 1]])
+}
+
+pub proof fn a_whole_column_bears_weight(bath: Bath, path: [Int], k: Int) {
+  require Column { path }.spans(bath) and 0 <= k < path.size
+  claim bears_weight(bath, path[k])
+
+  column_hangs_from_platform(bath, Column { path }, k)
+  column_stands_on_floor(bath, Column { path }, k)
+}
+
+pub proof fn only_a_whole_column_bears_weight(bath: Bath, at: Size) {
+  require bears_weight(bath, at)
+  claim any column: Column { column.spans(bath) and column.path.has(at) }
+
+  prove column_through(bath, at).spans(bath)
+}
+
 // ## The harm that must never happen
+
+// The beads fall into two lots, with a gap of any shape between them. The upper lot is clear of the
+// floor, and the lower lot is clear of the platform.
+spec fn is_cut(bath: Bath, is_upper: [Bool]) -> Bool {
+  is_upper.size == bath.beads.size and every at, bead in bath.beads {
+    if is_upper[at] {
+      not is_on_floor(bead)
+        and every k, other in bath.beads { is_upper[k] or not are_in_contact(bead, other) }
+    } else {
+      not is_against_platform(bead, bath)
+    }
+  }
+}
+
+// Nothing is said to bear weight once every column has been cut, whether across or at a slant.
+pub proof fn no_weight_crosses_a_cut(bath: Bath, is_upper: [Bool], at: Size) {
+  require is_cut(bath, is_upper) and at < bath.beads.size
+  claim not bears_weight(bath, at)
+
+  if bears_weight(bath, at) {
+    column = column_through(bath, at)
+    column_stays_above_cut(bath, is_upper, column, column.path.size - 1)
+  }
+}
 
 // A level line that every bead misses by over a twentieth of its width. The number is written out,
 // so that loosening `slack` would break this proof.
@@ -140,28 +200,4 @@ pub proof fn no_weight_crosses_clear_oil(bath: Bath, height: Int, at: Size) {
 
   floor_side_stays_below(bath, height, at)
   platform_side_stays_above(bath, height, at)
-}
-
-proof fn floor_side_stays_below(bath: Bath, height: Int, at: Int) {
-  require is_clear_oil(bath, height) and 0 <= at < bath.beads.size
-  claim if is_joined_to_floor(bath, at) { bath.beads[at].y < height }
-  decreases at
-
-  prove every lower in 0..at {
-    if is_joined_to_floor(bath, lower) { bath.beads[lower].y < height }
-  } by {
-    floor_side_stays_below(bath, height, lower)
-  }
-}
-
-proof fn platform_side_stays_above(bath: Bath, height: Int, at: Int) {
-  require is_clear_oil(bath, height) and 0 <= at < bath.beads.size
-  claim if is_joined_to_platform(bath, at) { bath.beads[at].y > height }
-  decreases bath.beads.size - at
-
-  prove every upper in at + 1..bath.beads.size {
-    if is_joined_to_platform(bath, upper) { bath.beads[upper].y > height }
-  } by {
-    platform_side_stays_above(bath, height, upper)
-  }
 }
