@@ -2,7 +2,7 @@
 // that's put back into a Bath, which is the only record of where things are.
 import random
 import vectors { vec2 }
-import ../rules/bath { Bath, Bead, Height, bead_count }
+import ../rules/bath { Bath, Bead, Height, bead_count, is_nearest_to }
 import ./iron { Grain, Vec }
 import ./oil
 import ./solver { Bodies, Drive, gravity, tick_seconds }
@@ -69,11 +69,33 @@ pub fn Rig.platform(self) -> F64 { in_diameters(@bath.platform) }
 pub fn center_of(bead: Bead) -> Vec { vec2(in_diameters(bead.x), in_diameters(bead.y)) }
 
 pub fn Rig.step(edit self, drive: Drive) {
+  // The solver is handed every bead, and each goes where the solver sent it. One that was left out
+  // would still be in the bath, but would jump to its corner.
+  claim before solver.after_tick(bodies) {
+    bodies.grains.size == bead_count
+      and every at, bead in old @bath.beads { identical(bodies.grains[at].at, center_of(bead)) }
+  }
+
+  claim any solver.after_tick(_) returned moved {
+    moved.grains.size == bead_count and every at, was in old @bath.beads {
+      every bead in @bath.beads {
+        if bead.id == was.id {
+          is_nearest_to(bead, as_place(moved.grains[at].at), @bath.platform)
+        }
+      }
+    }
+  }
+
   moved = solver.after_tick(@bodies(drive.churn), drive, F64(@ticks) * tick_seconds)
   var places = List.filled(bead_count, (0, 0))
+  proof bath.no_bead_is_listed_twice(@bath)
   for k, grain in moved.grains {
+    invariant every done in 0..k {
+      places[@bath.beads[done].id] == as_place(moved.grains[done].at)
+    }
+
     id = @bath.beads[k].id
-    places[id] = (in_units(grain.at.x), in_units(grain.at.y))
+    places[id] = as_place(grain.at)
     @motions[id] = Motion { velocity: grain.velocity, moment: grain.moment, load: grain.load }
   }
 

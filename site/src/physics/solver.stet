@@ -33,6 +33,8 @@ pub data Drive { strength: Strength = 0, support: Support, churn: F64 = 0.0, rod
 pub data Bodies { grains: List<Grain>, platform: F64, speed: F64 }
 
 export fn after_tick(take bodies: Bodies, drive: Drive, seconds: F64) -> Bodies {
+  claim result.grains.size == bodies.grains.size
+
   if drive.support is :hoisted(height) { bodies.speed = (height - bodies.platform) / tick_seconds }
   current = Current {
     platform: bodies.platform,

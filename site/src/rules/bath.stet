@@ -36,10 +36,19 @@ pub type Bath { pub readonly beads: List<Bead>, pub readonly platform: Height }
     every lower in 0..upper { @beads[lower].y <= @beads[upper].y }
   }
 
+// The bead is at that place, or else against whatever keeps it from getting there.
+pub spec fn is_nearest_to(bead: Bead, place: (Int, Int), platform: Int) -> Bool {
+  (x, y) = place
+  ceiling = min(depth, platform) - margin
+  (bead.x == x or (x < bead.x == margin) or (x > bead.x == width - margin))
+    and (bead.y == y or (y < bead.y == margin) or (y > bead.y == ceiling))
+}
+
 // Puts each bead at `places[id]`, or as near to it as the glass, the oil and the platform allow.
 pub fn Bath.new(places: [(Int, Int)], platform: Height) -> Bath {
   require places.size == bead_count
   claim result.platform == platform
+  claim every bead in result.beads { is_nearest_to(bead, places[bead.id], platform) }
 
   var beads = List<Bead>()
   for id, (x, y) in places {
@@ -58,4 +67,21 @@ pub fn Bath.new(places: [(Int, Int)], platform: Height) -> Bath {
   // Ties go by x, so that the order depends on where the beads are, and not on which is which.
   beads.sort_by(bead => bead.y * width + bead.x)
   Bath { beads, platform }
+}
+
+pub proof fn no_bead_is_listed_twice(bath: Bath) {
+  claim every later in 0..bead_count {
+    every earlier in 0..later { bath.beads[earlier].id != bath.beads[later].id }
+  } by {
+    ids_differ(bath.beads, earlier, later, bath.beads[later].id)
+  }
+}
+
+proof fn ids_differ(beads: [Bead], earlier: Int, later: Int, id: Int) {
+  require 0 <= earlier < later < beads.size and beads[later].id == id
+  require beads.count(bead => bead.id == id) == 1
+  claim beads[earlier].id != id
+
+  prove beads[..later] + beads[later..] == beads
+  prove beads[later..].count(bead => bead.id == id) >= 1
 }
