@@ -4,18 +4,24 @@ import gpu
 import graphics
 import shading { vec2 }
 import site
+import ./game/bench { Bench }
 import ./panel/buttons
 import ./panel/caption { Caption }
 import ./panel/legend { Legend }
 import ./panel/panel { Panel }
-import ./physics/iron { Vec }
+import ./physics/iron { Grain, Vec }
 import ./physics/oil
+import ./physics/rig { Rig }
 import ./physics/solver { tick_seconds }
 import ./scene/scene { Scene }
 import ./session
 import ./sound
 
 const config = site.Config { wasm: ["site/src/physics/solver"] }
+
+// No handler or task can get around the bench, which pays for the magnet.
+claim never uses Rig.step except [Bench.step]
+claim never uses Grain.magnetize except [solver.after_tick]
 
 var screen: HTMLCanvasElement? = none
 var has_gpu: Bool? = none

@@ -1,8 +1,8 @@
 // One run through the drawing, which is the only way that the magnet is ever switched on.
-import ../physics/iron { Vec }
+import ../physics/iron { Grain, Vec }
 import ../physics/oil
 import ../physics/rig { Rig }
-import ../physics/solver { Drive, Support }
+import ../physics/solver { Drive, Support, is_field_of }
 import ../rules/battery { Battery }
 import ../rules/plan { Plan, slot_count, ticks_per_slot }
 import ../rules/trace { Sample, Trace, is_played_from }
@@ -49,6 +49,10 @@ pub fn Attempt.step(edit self, edit rig: Rig, drawing: Plan, rod: Vec? = none) {
 
   // The beads feel the strength that was just paid for, and for one tick only.
   claim before Rig.step(_, drive) { last Battery.pay(_, _) returned drive.strength }
+  claim before Grain.magnetize(_, field) {
+    last Battery.pay(_, _) returned paid and is_field_of(field, paid)
+  }
+
   claim Rig.step.calls.size == 1
   claim @battery.spent
     == old @battery.spent + min(@plan.strength_at(old @ticks()), old @battery.charge)

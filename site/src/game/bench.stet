@@ -1,8 +1,8 @@
 // The round of play: run the drawing, show how it ended, mix the bath, and run it again.
-import ../physics/iron { Vec }
+import ../physics/iron { Grain, Vec }
 import ../physics/rig { Rig }
 import ../physics/rod { follow }
-import ../physics/solver { Drive, Support }
+import ../physics/solver { Drive, Support, is_field_of }
 import ../rules/battery { Battery, Strength }
 import ../rules/plan { Plan }
 import ../rules/trace { Verdict }
@@ -72,7 +72,12 @@ pub fn Bench.step(edit self, pointer: Vec? = none) {
     drive.strength == 0 or last Battery.pay(_, _) returned drive.strength
   }
 
+  claim before Grain.magnetize(_, field) {
+    field == 0.0 or (last Battery.pay(_, _) returned paid and is_field_of(field, paid))
+  }
+
   claim Rig.step.calls.size <= 1
+  claim never uses Battery.pay except [Attempt.step]
 
   @rod = pointer.map(at => follow(@rod, at, @rig.platform()))
   @phase_ticks += 1

@@ -69,6 +69,10 @@ pub fn Rig.platform(self) -> F64 { in_diameters(@bath.platform) }
 pub fn center_of(bead: Bead) -> Vec { vec2(in_diameters(bead.x), in_diameters(bead.y)) }
 
 pub fn Rig.step(edit self, drive: Drive) {
+  // One step is one tick of the solver, with just this drive.
+  claim solver.after_tick.calls.size == 1
+  claim before solver.after_tick(_, given) { identical(given, drive) }
+
   // The solver is handed every bead, and each goes where the solver sent it. One that was left out
   // would still be in the bath, but would jump to its corner.
   claim before solver.after_tick(bodies) {

@@ -32,8 +32,17 @@ pub data Drive { strength: Strength = 0, support: Support, churn: F64 = 0.0, rod
 // The grains are in order of height, as the bath's beads are. `speed` is the platform's, upward.
 pub data Bodies { grains: List<Grain>, platform: F64, speed: F64 }
 
+// The field is 1 at the magnet's full strength, which is 20.
+pub spec fn is_field_of(field: F64, strength: Strength) -> Bool { field == F64(strength) / 20.0 }
+
 export fn after_tick(take bodies: Bodies, drive: Drive, seconds: F64) -> Bodies {
   claim result.grains.size == bodies.grains.size
+
+  // Every bead is magnetized at each small step, and by the strength that it was driven at.
+  claim before Grain.magnetize(_, field) { is_field_of(field, drive.strength) }
+  claim if succeeds {
+    Grain.magnetize.calls.size == steps_per_tick * bodies.grains.size
+  }
 
   if drive.support is :hoisted(height) { bodies.speed = (height - bodies.platform) / tick_seconds }
   current = Current {
@@ -46,7 +55,9 @@ export fn after_tick(take bodies: Bodies, drive: Drive, seconds: F64) -> Bodies 
   flows = bodies.grains.map(grain => current.velocity_at(grain.at))
   pairs = neighbors(bodies.grains)
   field = F64(drive.strength) / F64(full_strength)
-  for _ in 0..steps_per_tick {
+  for done in 0..steps_per_tick {
+    invariant bodies.grains.size == flows.size and Grain.magnetize.calls.size == done * flows.size
+
     for edit grain in bodies.grains { grain.forget_forces() }
     for (first, second) in pairs {
       iron.interact(edit bodies.grains, first, second, 220.0 * drive.churn)
@@ -94,6 +105,9 @@ fn Bodies.press_on_walls(edit self) -> F64 {
 }
 
 fn Bodies.move_grains(edit self, flows: [Vec], field: F64) {
+  claim @grains.size == old @grains.size
+  claim if succeeds { Grain.magnetize.calls.size == @grains.size }
+
   for k, edit grain in @grains {
     grain.velocity += (grain.force + (flows[k] - grain.velocity) * oil.thickness) * step_seconds
     speed = grain.velocity.length()
