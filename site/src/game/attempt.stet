@@ -22,10 +22,15 @@ pub type Attempt {
 }
   // The battery has paid for exactly what the magnet has done.
   claim @battery.spent == @trace.samples.sum(sample => Int(sample.strength))
-  claim @battery.capacity == @cup.battery
   claim is_played_from(@trace.samples, @plan, @cup.battery)
+  // The try is held to its own cup's terms.
+  claim @battery.capacity == @cup.battery
+  claim @trace.limit == @cup.limit
 
 pub fn Attempt.new(cup: Cup, is_rehearsal: Bool = false) -> Attempt {
+  claim result.cup == cup and result.is_rehearsal == is_rehearsal
+  claim result.trace.samples.is_empty() and result.battery.charge == cup.battery
+
   Attempt { cup, is_rehearsal, battery: Battery(cup.battery), trace: Trace(cup.limit) }
 }
 
@@ -57,6 +62,22 @@ pub fn Attempt.step(edit self, edit rig: Rig, drawing: Plan, rod: Vec? = none) {
   claim @battery.spent
     == old @battery.spent + min(@plan.strength_at(old @ticks()), old @battery.charge)
 
+  // The trace gains one sample, which is read from the rig as this tick has left it.
+  claim @trace.samples.last() is some(sample)
+    and @trace.samples == old @trace.samples + [sample]
+    and is_reading_of(sample, rig)
+  claim @cup == old @cup and @is_rehearsal == old @is_rehearsal
+
+  // The cup is let go after half a second, with its own mass, but never in a rehearsal.
+  claim before Rig.step(_, drive) {
+    match drive.support {
+      :hoisted(height) =>
+        (old @is_rehearsal or old @ticks() < 30) and height == start_height(old @cup)
+      :loose(mass) =>
+        not old @is_rehearsal and old @ticks() >= 30 and mass == (old @cup).mass_at(old @ticks())
+    }
+  }
+
   entered = if @ticks() == 0 { 0 } else { @playing_slot() + 1 }
   @plan = @plan.continued_by(drawing, entered)
   support = @support()
@@ -64,6 +85,13 @@ pub fn Attempt.step(edit self, edit rig: Rig, drawing: Plan, rod: Vec? = none) {
   rig.step(Drive { strength, support, rod })
   force = (rig.felt * 100.0).round().to_int_clamped()
   @trace.record(Sample { strength, force, platform: rig.bath.platform })
+}
+
+// The force is to the nearest hundredth. One too great to count is still over every cup's limit.
+spec fn is_reading_of(sample: Sample, rig: Rig) -> Bool {
+  sample.platform == rig.bath.platform
+    and (if rig.felt.abs() <= 1e6 { (F64(sample.force) - rig.felt * 100.0).abs() <= 0.501 })
+    and if rig.felt > 1e6 { sample.force > 1000 }
 }
 
 pub fn Attempt.support(self) -> Support {

@@ -73,3 +73,20 @@ test "a bar stops following the chart as soon as it's lit, in a rehearsal too" {
   expect attempt.trace.samples.map(sample => sample.strength)
     == List.filled(10 * bars_kept, 8) + List.filled(40 - 10 * bars_kept, 3)
 }
+
+// The speeds come from the heights alone, so this shares nothing with the rig's own sums. The felt
+// under the saucer passes on 9% of a change each tick, and that's undone here.
+test "the forces in a trace account for how the platform slowed down" {
+  (cup, strength) = each((Cup.canteen, 9), (Cup.celadon, 5), (Cup.imperial, 9))
+  samples = played(cup, Plan.steady(strength)).trace.samples
+  expect samples.size == 360
+  var speed = 0.0
+  for tick in release_tick..359 {
+    (earlier, now) = (F64(samples[tick - 1].force) / 100.0, F64(samples[tick].force) / 100.0)
+    speed += (earlier + (now - earlier) / 0.09 - 1.0) * 6.0 / 60.0
+    seen = F64(samples[tick + 1].platform - samples[tick - 1].platform) / 10_000.0 * 30.0
+
+    // The platform reaches about 8 beads a second, and the trace's forces are rounded.
+    expect (speed - seen).abs() < 0.1
+  }
+}

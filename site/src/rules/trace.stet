@@ -54,4 +54,9 @@ pub fn Trace.verdict(self) -> Verdict? {
   if @samples.size == tick_count { :caught } else { none }
 }
 
-pub fn Trace.peak(self) -> Int { @samples.map(sample => sample.force).max() else 0 }
+pub fn Trace.peak(self) -> Int {
+  claim every sample in @samples { sample.force <= result }
+  claim @samples.is_empty() or any sample in @samples { sample.force == result }
+
+  @samples.map(sample => sample.force).max() else 0
+}
