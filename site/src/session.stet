@@ -35,11 +35,11 @@ pub fn step(pointer: Vec?) {
 
 fn note(verdict: Verdict) {
   if edit @touring is some(shown) {
-    shown.log.add(@world.attempt, verdict)
+    shown.log.add(@world.attempt)
     return
   }
 
-  @log.add(@world.attempt, verdict)
+  @log.add(@world.attempt)
   (tried, spent) = (@cup, @world.attempt.battery.spent)
   if verdict == :caught { @saved.change(it => it.note_catch(tried, spent)) }
 }

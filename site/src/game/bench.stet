@@ -28,6 +28,12 @@ pub type Bench {
   pub readonly phase_ticks: Size = 0,
   pub readonly rod: Vec? = none,
 }
+  // The ending that's shown is the trace's, and a rehearsal never has one.
+  claim match @phase {
+    :mixing | :settling => @attempt.trace.samples.is_empty()
+    :running => @attempt.trace.verdict() is none
+    :ended(verdict) => @attempt.trace.verdict() == some(verdict) and not @attempt.is_rehearsal
+  }
 
 pub fn Bench.new(cup: Cup, take plan: Plan, is_rehearsal: Bool = false) -> Bench {
   Bench { plan, rig: Rig(start_height(cup)), attempt: Attempt(cup, is_rehearsal) }
@@ -37,8 +43,9 @@ pub fn Bench.cup(self) -> Cup { @attempt.cup }
 
 // Gives up whatever is going on, and gets ready for a drop or a rehearsal with this cup.
 pub fn Bench.start_over(edit self, cup: Cup, is_rehearsal: Bool = false) {
-  @attempt = Attempt(cup, is_rehearsal)
-  @enter(:mixing)
+  claim @attempt == Attempt(cup, is_rehearsal) and @phase == :mixing and @plan == old @plan
+
+  (@attempt, @phase, @phase_ticks) = (Attempt(cup, is_rehearsal), :mixing, 0)
 }
 
 // The strength that the magnet had in the last tick.
@@ -79,6 +86,13 @@ pub fn Bench.step(edit self, pointer: Vec? = none) {
   claim Rig.step.calls.size <= 1
   claim never uses Battery.pay except [Attempt.step]
 
+  // A try moves on by one tick, with what's on the chart, and its end is announced just once.
+  claim Attempt.step.calls.size == (if old @phase is :running { 1 } else { 0 })
+  claim before Attempt.step(_, _, drawing) { drawing == old @plan }
+  claim @plan == old @plan and @cup() == old @cup()
+  claim (@fresh_verdict() is not none)
+    == (old @phase is :running and @phase is not :running and not old @attempt.is_rehearsal)
+
   @rod = pointer.map(at => follow(@rod, at, @rig.platform()))
   @phase_ticks += 1
   match @phase {
@@ -90,24 +104,25 @@ pub fn Bench.step(edit self, pointer: Vec? = none) {
     :mixing => {
       @rig.step(Drive { support: @support(), churn: min(F64(@phase_ticks) / 10.0, 1.0), rod: @rod })
       if @phase_ticks >= least_mixing_ticks and @rig.platform() == start_height(@cup()) {
-        @enter(:settling)
+        (@phase, @phase_ticks) = (:settling, 0)
       }
     }
     :settling => {
       @rig.settle((F64(@phase_ticks) / F64(settling_ticks)).powi(2))
-      if @phase_ticks == settling_ticks { @enter(:running) }
+      if @phase_ticks == settling_ticks { (@phase, @phase_ticks) = (:running, 0) }
     }
   }
 }
 
 fn Bench.run(edit self) {
+  require @phase is :running
+
   @attempt.step(edit @rig, @plan, @rod)
   verdict = @attempt.trace.verdict() else return
+  @phase_ticks = 0
   if @attempt.is_rehearsal {
-    @start_over(@cup(), is_rehearsal: true)
+    (@attempt, @phase) = (Attempt(@attempt.cup, is_rehearsal: true), :mixing)
   } else {
-    @enter(:ended(verdict))
+    @phase = :ended(verdict)
   }
 }
-
-fn Bench.enter(edit self, phase: Phase) { (@phase, @phase_ticks) = (phase, 0) }

@@ -17,17 +17,29 @@ pub type Entry {
   // The drawing that's kept accounts for every tick of the trace, and for the charge.
   claim is_played_from(@trace.samples, @plan, @cup.battery)
   claim @spent == @trace.samples.sum(sample => Int(sample.strength))
+  // The verdict is the trace's, by this cup's own limit.
+  claim @trace.verdict() == some(@verdict) and @trace.limit == @cup.limit
 
 // The oldest entry comes first.
 pub type Logbook { pub readonly entries: List<Entry> = [] }
+  claim @entries.size <= most_entries
+  // A drawing is brought back by its row's number, so no two rows have the same one.
+  claim every later, entry in @entries {
+    every earlier in 0..later { @entries[earlier].number < entry.number }
+  }
 
 pub fn Logbook.new() -> Logbook { Logbook {} }
 
-pub fn Logbook.add(edit self, attempt: Attempt, verdict: Verdict) {
+pub fn Logbook.add(edit self, attempt: Attempt) {
   claim @entries.last() is some(entry)
+    and entry.cup == attempt.cup
     and entry.plan == attempt.plan
     and entry.trace == attempt.trace
 
+  // The other rows stay as they were, except that a full logbook forgets its oldest.
+  claim @entries[..@entries.size - 1] == (old @entries)[max(old @entries.size - 59, 0)..]
+
+  verdict = attempt.trace.verdict() else panic("the try hasn't ended")
   number = (@entries.last()?.number else 0) + 1
   if @entries.size == most_entries { _ = @entries.remove(0) }
   @entries.push(Entry {
@@ -38,4 +50,14 @@ pub fn Logbook.add(edit self, attempt: Attempt, verdict: Verdict) {
     verdict,
     spent: attempt.battery.spent,
   })
+}
+
+// The harm that must never happen is a row that blames the player for a good catch, or praises a
+// bad one.
+pub proof fn a_row_says_caught_only_of_a_catch(entry: Entry) {
+  spec samples = entry.trace.samples
+  claim (entry.verdict == :caught)
+    == (samples.size == 360 and every sample in samples {
+      sample.force <= entry.cup.limit and sample.platform > 140_000
+    })
 }

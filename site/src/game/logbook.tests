@@ -3,8 +3,9 @@ import ../rules/plan { Mark }
 import ./bench { Bench }
 
 test "a long session forgets its oldest tries, and goes on counting" {
-  var log = Logbook()
-  for _ in 0..70 { log.add(Attempt(:canteen), :bottomed) }
+  var log = Logbook(), bench = Bench(:canteen, Plan.steady(20))
+  while bench.phase is :running { bench.step() }
+  for _ in 0..70 { log.add(bench.attempt) }
   expect log.entries.map(entry => entry.number) == List.filled_by(60, k => k + 11)
 }
 
@@ -31,7 +32,7 @@ test "whatever is drawn during a try, its entry has the bars that it met, and th
   }
 
   var log = Logbook()
-  log.add(bench.attempt, bench.fresh_verdict() else panic("the try hasn't ended"))
+  log.add(bench.attempt)
   entry = log.entries[0]
 
   var again = Bench(cup, entry.plan)
