@@ -4,7 +4,7 @@ import ../physics/oil
 import ../physics/rig { Rig }
 import ../physics/solver { Drive, Support, is_field_of }
 import ../rules/battery { Battery }
-import ../rules/plan { Plan, slot_count, ticks_per_slot }
+import ../rules/plan { Plan, asking_only_grows, slot_count, tick_count, ticks_per_slot }
 import ../rules/trace { Sample, Trace, is_played_from }
 import ./cups { Cup }
 
@@ -107,4 +107,47 @@ pub fn start_height(cup: Cup) -> F64 { oil.depth + cup.drop }
 // When the platform meets the oil.
 pub fn splash_tick(cup: Cup) -> Int {
   release_tick + ((2.0 * cup.drop / solver.gravity).sqrt() / solver.tick_seconds).to_int_clamped()
+}
+
+// ## The panel's figures come true
+
+// A try that lasts the six seconds spends what its drawing costs, or else the whole battery. One
+// that ends sooner never spends more.
+pub proof fn a_try_spends_what_its_drawing_costs(attempt: Attempt) {
+  spec due = min(attempt.plan.cost(), attempt.cup.battery)
+  claim attempt.battery.spent <= due
+  claim if attempt.ticks() == tick_count { attempt.battery.spent == due }
+
+  spending_follows_drawing(attempt, attempt.ticks())
+  asking_only_grows(attempt.plan, attempt.ticks(), tick_count)
+}
+
+// The magnet has its full strength until the tick at which the drawing is said to run flat. It
+// falls short in that one, and is off from then on.
+pub proof fn a_try_runs_flat_when_its_drawing_says(attempt: Attempt, tick: Size) {
+  require tick < attempt.ticks()
+
+  spec given = attempt.trace.samples[tick].strength
+  spec wanted = attempt.plan.strengths[tick / 10]
+  spec flat_at = attempt.plan.runs_flat_at(attempt.cup.battery) else tick_count
+  claim if tick < flat_at {
+    given == wanted
+  } else if tick == flat_at {
+    given < wanted
+  } else {
+    given == 0
+  }
+
+  spending_follows_drawing(attempt, tick)
+  if tick < flat_at { asking_only_grows(attempt.plan, tick + 1, flat_at) }
+  if tick > flat_at { asking_only_grows(attempt.plan, flat_at + 1, tick) }
+}
+
+proof fn spending_follows_drawing(attempt: Attempt, ticks: Int) {
+  require 0 <= ticks <= attempt.trace.samples.size
+  claim attempt.trace.samples[..ticks].sum(sample => Int(sample.strength))
+    == min(attempt.plan.asked_before(ticks), attempt.cup.battery)
+  decreases ticks
+
+  if ticks > 0 { spending_follows_drawing(attempt, ticks - 1) }
 }

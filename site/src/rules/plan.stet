@@ -38,12 +38,25 @@ pub fn Plan.strength_at(self, tick: Size) -> Strength {
 }
 
 // What the whole drawing would take from a battery that never ran out.
-pub fn Plan.cost(self) -> Int { @strengths.sum(strength => Int(strength)) * ticks_per_slot }
+pub fn Plan.cost(self) -> Int {
+  claim result == @asked_before(tick_count)
+
+  proof whole_slots_add_up(self, slot_count)
+  @strengths.sum(strength => Int(strength)) * ticks_per_slot
+}
 
 // The first tick that a battery of this size can't pay for in full, if there is one.
 pub fn Plan.runs_flat_at(self, capacity: Size) -> Int? {
+  claim match result {
+    some(tick) =>
+      0 <= tick < tick_count and @asked_before(tick) <= capacity < @asked_before(tick + 1)
+    none => @asked_before(tick_count) <= capacity
+  }
+
   var cost = 0
   for tick in 0..tick_count {
+    invariant cost == @asked_before(tick) <= capacity
+
     cost += @strength_at(tick)
     if cost > capacity { return tick }
   }
@@ -53,6 +66,17 @@ pub fn Plan.runs_flat_at(self, capacity: Size) -> Int? {
 
 // Draws a straight line, so that a quick stroke leaves no gaps.
 pub fn Plan.draw(edit self, from: Mark, to: Mark) {
+  claim every slot in 0..slot_count {
+    if min(from.slot, to.slot) <= slot <= max(from.slot, to.slot) {
+      min(from.strength, to.strength) <= @strengths[slot] <= max(from.strength, to.strength)
+    } else {
+      @strengths[slot] == (old @strengths)[slot]
+    }
+  }
+
+  claim @strengths[to.slot] == to.strength
+  claim from.slot == to.slot or @strengths[from.slot] == from.strength
+
   (left, right) = if from.slot <= to.slot { (from, to) } else { (to, from) }
   for slot in left.slot..=right.slot { @strengths[slot] = strength_between(left, right, slot) }
 }
@@ -62,4 +86,36 @@ fn strength_between(left: Mark, right: Mark, slot: Slot) -> Strength {
   (behind, ahead) = (slot - left.slot, right.slot - slot)
   width = behind + ahead
   (left.strength * ahead + right.strength * behind + width / 2) / width
+}
+
+// ## What a drawing asks of the battery
+
+// Adds up the ticks before this one, each at its bar's strength.
+pub spec fn Plan.asked_before(self, tick: Int) -> Int {
+  require 0 <= tick <= tick_count
+  decreases tick
+
+  if tick == 0 { 0 } else { @asked_before(tick - 1) + @strengths[(tick - 1) / 10] }
+}
+
+proof fn whole_slots_add_up(plan: Plan, slots: Int) {
+  require 0 <= slots <= slot_count
+  claim plan.asked_before(10 * slots) == 10 * plan.strengths[..slots].sum(strength => Int(strength))
+  decreases slots
+
+  if slots > 0 {
+    whole_slots_add_up(plan, slots - 1)
+    prove plan.asked_before(10 * slots)
+        == plan.asked_before(10 * slots - 10) + 10 * plan.strengths[slots - 1] by {
+      unfold plan.asked_before(10 * slots) 10
+    }
+  }
+}
+
+pub proof fn asking_only_grows(plan: Plan, earlier: Int, later: Int) {
+  require 0 <= earlier <= later <= tick_count
+  claim plan.asked_before(earlier) <= plan.asked_before(later)
+  decreases later
+
+  if earlier < later { asking_only_grows(plan, earlier, later - 1) }
 }
