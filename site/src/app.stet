@@ -4,6 +4,7 @@ import gpu
 import graphics
 import shading { vec2 }
 import site
+import ./game/attempt { Attempt }
 import ./game/bench { Bench }
 import ./panel/buttons
 import ./panel/caption { Caption }
@@ -22,6 +23,11 @@ const config = site.Config { wasm: ["site/src/physics/solver"] }
 // No handler or task can get around the bench, which pays for the magnet.
 claim never uses Rig.step except [Bench.step]
 claim never uses Grain.magnetize except [solver.after_tick]
+
+// A try is the player's only if the button or its key began it, and stars are saved in one place.
+claim never uses Attempt.by_player except [session.drop_cup]
+claim never uses session.drop_cup except [buttons.Buttons, buttons.press_key]
+claim never uses Storage.set except [session.save_catch]
 
 var screen: HTMLCanvasElement? = none
 var has_gpu: Bool? = none

@@ -484,6 +484,30 @@ test "redrawing doesn't lose the bars that a flat battery couldn't pay for" {
   expect bars_shown(tab) == List.filled(36, 12)
 }
 
+// ## Stars
+
+fn stars_shown(tab: BrowserTab) -> List<Int> {
+  tab.texts(css("[role=tab] .stars")).map(stars => stars.replace("☆", "").char_count())
+}
+
+test "a try that changes hands just before its catch earns no stars, and leaves no row" {
+  set_time_limit(30m)
+  tab = open_world()
+  play_into_bar(tab, 35)
+  tab.click("Take over")
+  wait(1s)
+  expect tab.is_visible("Each try will leave its trace here.")
+
+  tab.click("Drop the cup")
+  play_into_bar(tab, 35)
+  tab.click("Watch")
+  wait_for_verdict(tab)
+  expect tab.texts(css(".verdict h2")) == ["Caught"]
+  tab.click("Take over")
+  expect tab.is_visible("Each try will leave its trace here.")
+  expect stars_shown(tab) == [0, 0, 0, 0, 0, 0] and tab.stored(:local, "records") is none
+}
+
 // ## The key to the colors
 
 fn is_in_window(box: BoundingBox, width: Int, height: Int) -> Bool {

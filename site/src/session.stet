@@ -1,17 +1,17 @@
 // All that the page knows, and all that the player can do to it.
 import storage
+import ./game/attempt { Attempt }
 import ./game/bench { Bench }
 import ./game/cups { Cup }
 import ./game/logbook { Logbook }
-import ./game/records { Records }
+import ./game/records { Records, earns_stars }
 import ./game/tour { acts }
 import ./physics/iron { Vec }
 import ./rules/plan { Mark }
-import ./rules/trace { Verdict }
 
 pub var world = Bench(acts[0].cup, acts[0].plan)
 var log = Logbook()
-live saved = storage.slot("records", Records {})
+live saved = storage.slot("records", Records())
 
 // The tour keeps a logbook of its own, so that it never crowds out the player's tries.
 data Tour { act: Size = 0, log: Logbook = Logbook() }
@@ -26,23 +26,19 @@ pub live tries = (@touring?.log else @log).entries.filter(entry => entry.cup == 
 
 pub fn step(pointer: Vec?) {
   @world.step(pointer)
-  if @world.fresh_verdict() is some(verdict) { note(verdict) }
+  if @world.fresh_verdict() is not none { note(@world.attempt) }
   if @world.attempt.is_rehearsal and edit @touring is some(shown) {
     shown.act = (shown.act + 1) % acts.size
     perform(shown.act)
   }
 }
 
-fn note(verdict: Verdict) {
-  if edit @touring is some(shown) {
-    shown.log.add(@world.attempt)
-    return
-  }
-
-  @log.add(@world.attempt)
-  (tried, spent) = (@cup, @world.attempt.battery.spent)
-  if verdict == :caught { @saved.change(it => it.note_catch(tried, spent)) }
+fn note(ended: Attempt) {
+  if edit @touring is some(shown) { shown.log.add(ended) } else { @log.add(ended) }
+  if earns_stars(ended) { save_catch(ended) }
 }
+
+fn save_catch(ended: Attempt) { @saved.change(it => it.note(ended)) }
 
 fn perform(act: Size) {
   @world.plan = acts[act].plan
@@ -58,7 +54,7 @@ pub fn toggle_tour() {
   }
 }
 
-// Ends the tour. Its try is given up too, so that it can't earn the player a star.
+// Ends the tour. Its try is given up too, so that it isn't listed among the player's.
 fn take_over() {
   if not @is_touring { return }
   @touring = none
@@ -73,7 +69,7 @@ pub fn draw(from: Mark, to: Mark) {
 
 pub fn drop_cup() {
   take_over()
-  @world.start_over(@cup)
+  @world.drop_for_player()
 }
 
 pub fn bring_back(number: Int) {

@@ -13,9 +13,11 @@ pub const release_tick = 30
 
 // In a rehearsal, the magnet follows the drawing but the hoist never lets go.
 // `plan` has each bar as it was when the playhead entered it, and those ahead as they last stood.
+// A try is the player's if they dropped the cup, and not the tour.
 pub type Attempt {
   pub readonly cup: Cup,
   pub readonly is_rehearsal: Bool,
+  pub readonly is_players: Bool = false,
   pub readonly battery: Battery,
   pub readonly trace: Trace,
   pub readonly plan: Plan = Plan.steady(0),
@@ -26,12 +28,23 @@ pub type Attempt {
   // The try is held to its own cup's terms.
   claim @battery.capacity == @cup.battery
   claim @trace.limit == @cup.limit
+  // A rehearsal or the tour's try never turns into the player's.
+  claim not (@is_rehearsal and @is_players)
+  claim every method {
+    @cup == old @cup and @is_rehearsal == old @is_rehearsal and @is_players == old @is_players
+  }
 
 pub fn Attempt.new(cup: Cup, is_rehearsal: Bool = false) -> Attempt {
-  claim result.cup == cup and result.is_rehearsal == is_rehearsal
+  claim result.cup == cup and result.is_rehearsal == is_rehearsal and not result.is_players
   claim result.trace.samples.is_empty() and result.battery.charge == cup.battery
 
   Attempt { cup, is_rehearsal, battery: Battery(cup.battery), trace: Trace(cup.limit) }
+}
+
+pub fn Attempt.by_player(cup: Cup) -> Attempt {
+  claim result.cup == cup and result.is_players and result.trace.samples.is_empty()
+
+  Attempt { ..Attempt(cup), is_players: true }
 }
 
 pub fn Attempt.ticks(self) -> Size { @trace.samples.size }
@@ -66,7 +79,6 @@ pub fn Attempt.step(edit self, edit rig: Rig, drawing: Plan, rod: Vec? = none) {
   claim @trace.samples.last() is some(sample)
     and @trace.samples == old @trace.samples + [sample]
     and is_reading_of(sample, rig)
-  claim @cup == old @cup and @is_rehearsal == old @is_rehearsal
 
   // The cup is let go after half a second, with its own mass, but never in a rehearsal.
   claim before Rig.step(_, drive) {

@@ -41,11 +41,18 @@ pub fn Bench.new(cup: Cup, take plan: Plan, is_rehearsal: Bool = false) -> Bench
 
 pub fn Bench.cup(self) -> Cup { @attempt.cup }
 
-// Gives up whatever is going on, and gets ready for a drop or a rehearsal with this cup.
+// Gives up whatever is going on, and gets ready for the tour's drop or a rehearsal with this cup.
 pub fn Bench.start_over(edit self, cup: Cup, is_rehearsal: Bool = false) {
   claim @attempt == Attempt(cup, is_rehearsal) and @phase == :mixing and @plan == old @plan
 
   (@attempt, @phase, @phase_ticks) = (Attempt(cup, is_rehearsal), :mixing, 0)
+}
+
+// The same, for a drop that the player has asked for.
+pub fn Bench.drop_for_player(edit self) {
+  claim @attempt == Attempt.by_player(old @cup()) and @phase == :mixing and @plan == old @plan
+
+  (@attempt, @phase, @phase_ticks) = (Attempt.by_player(@cup()), :mixing, 0)
 }
 
 // The strength that the magnet had in the last tick.

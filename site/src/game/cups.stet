@@ -14,6 +14,9 @@ pub table Cup | title: Str | drop: F64 | mass: F64 | limit: Int | battery: Size 
 }
 
 pub fn Cup.stars_for(self, spent: Int) -> Int {
+  claim 1 <= result <= 3
+  claim (result >= 2) == (spent <= @good) and (result == 3) == (spent <= @great)
+
   if spent <= @great { 3 } else if spent <= @good { 2 } else { 1 }
 }
 

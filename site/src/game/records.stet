@@ -1,16 +1,55 @@
 // The player's best catches, which the browser keeps from one visit to the next.
 import json { Json }
+import ./attempt { Attempt }
 import ./cups { Cup }
 
 // The least charge that each cup has been caught with, by the cup's name.
-pub data Records { least_spent: Map<Text, Int> = Map() }
+pub type Records { least_spent: Map<Text, Int> = Map() }
+  // Stars are never taken away.
+  claim every method {
+    every cup: Cup { @stars(cup) >= old @stars(cup) }
+  }
+
 pub Records is Json
 
-pub fn Records.note_catch(edit self, cup: Cup, spent: Int) {
+pub fn Records.new() -> Records {
+  claim every cup: Cup { result.stars(cup) == 0 }
+
+  Records {}
+}
+
+pub fn earns_stars(attempt: Attempt) -> Bool {
+  // The player dropped the cup, and it stayed whole and off the stops for all six seconds.
+  claim result
+    == (attempt.is_players
+      and attempt.trace.samples.size == 360
+      and every sample in attempt.trace.samples {
+        sample.force <= attempt.cup.limit and sample.platform > 140_000
+      })
+
+  attempt.is_players and attempt.trace.verdict() is some(:caught)
+}
+
+pub fn Records.note(edit self, attempt: Attempt) {
+  claim if earns_stars(attempt) {
+    @stars(attempt.cup)
+      == max(old @stars(attempt.cup), attempt.cup.stars_for(attempt.battery.spent))
+  } else {
+    identical(self, old self)
+  }
+
+  claim every cup: Cup { cup == attempt.cup or @stars(cup) == old @stars(cup) }
+
+  if earns_stars(attempt) { @note_catch(attempt.cup, attempt.battery.spent) }
+}
+
+fn Records.note_catch(edit self, cup: Cup, spent: Int) {
   @least_spent[cup.name] = min(spent, (@least_spent.get(cup.name) else spent))
 }
 
 pub fn Records.stars(self, cup: Cup) -> Int {
+  claim 0 <= result <= 3
+
   spent = @least_spent.get(cup.name) else return 0
   cup.stars_for(spent)
 }
