@@ -508,6 +508,57 @@ test "a try that changes hands just before its catch earns no stars, and leaves 
   expect stars_shown(tab) == [0, 0, 0, 0, 0, 0] and tab.stored(:local, "records") is none
 }
 
+fn open_with_saved(text: Str) -> BrowserTab {
+  tab = open_tab("/")
+  tab.store(:local, "records", text)
+  tab.reload()
+  tab
+}
+
+test "saved catches are shown on their own cups, and another tab's appear at once" {
+  tab = open_with_saved(`{"least_spent":{"willow":1750,"celadon":1201,"kintsugi":2600,"mug":1}}`)
+  expect stars_shown(tab) == [0, 3, 0, 2, 0, 1]
+  tab.store(:local, "records", `{"least_spent":{"canteen":2600}}`)
+  expect stars_shown(tab) == [2, 0, 0, 0, 0, 0]
+}
+
+test "saved text that can't be read gives no stars, and is left alone while the page works" {
+  text = each(
+    "",
+    "null",
+    "[3]",
+    `{"least_spent":{"canteen":20`,
+    `{"least_spent":7}`,
+    `{"least_spent":{"canteen":null}}`,
+    `{"least_spent":{"canteen":"lots"}}`,
+    `{"least_spent":{"canteen":0.5}}`,
+    `{"least_spent":{"canteen":1e400}}`,
+  )
+
+  tab = open_with_saved(text)
+  draw_through(tab, [(0, 5), (35, 5)])
+  expect tab.texts(css("#cost")) == ["Costs 1,800 of 4,000"]
+  expect stars_shown(tab) == [0, 0, 0, 0, 0, 0] and tab.stored(:local, "records") == text
+}
+
+test "a saved charge that no catch could have spent gives no stars, and spoils no other cup's" {
+  spent = each(-1, 4001, Int.min_value(), Int.max_value())
+  tab = open_with_saved("\{\"least_spent\":\{\"canteen\":{spent},\"willow\":2400}}")
+  expect stars_shown(tab) == [0, 1, 0, 0, 0, 0]
+}
+
+test "a catch is saved over bad data" {
+  set_time_limit(30m)
+  (text, unread) = each(("junk", some("junk")), (`{"least_spent":{"canteen":-1}}`, none))
+  tab = open_world()
+  tab.store(:local, "records", text)
+  drop_steady(tab, 7)
+  expect finished_row(tab) == "Caught, 1.81×, 2,520"
+  expect stars_shown(tab) == [2, 0, 0, 0, 0, 0]
+  expect tab.stored(:local, "records") == `{"least_spent":{"canteen":2520}}`
+  expect tab.stored(:local, "records.unread") == unread
+}
+
 // ## The key to the colors
 
 fn is_in_window(box: BoundingBox, width: Int, height: Int) -> Bool {

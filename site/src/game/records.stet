@@ -44,12 +44,21 @@ pub fn Records.note(edit self, attempt: Attempt) {
 }
 
 fn Records.note_catch(edit self, cup: Cup, spent: Int) {
-  @least_spent[cup.name] = min(spent, (@least_spent.get(cup.name) else spent))
+  require 0 <= spent <= cup.battery
+
+  @least_spent[cup.name] = min(spent, (@best(cup) else spent))
+}
+
+// Saved text can hold any number, so one that no catch could have spent doesn't count.
+fn Records.best(self, cup: Cup) -> Int? {
+  spent = try @least_spent.get(cup.name)
+  if 0 <= spent <= cup.battery { spent } else { none }
 }
 
 pub fn Records.stars(self, cup: Cup) -> Int {
   claim 0 <= result <= 3
+  claim (result > 0) == (@least_spent.get(cup.name) is some(saved) and 0 <= saved <= cup.battery)
 
-  spent = @least_spent.get(cup.name) else return 0
+  spent = @best(cup) else return 0
   cup.stars_for(spent)
 }

@@ -34,3 +34,10 @@ test "stars come from the player's own catch, and from nothing short of it" {
   expect json.encode(records) == `{"least_spent":{"canteen":2520}}`
   expect Cup.all.map(cup => records.stars(cup)) == [2, 0, 0, 0, 0, 0]
 }
+
+test "a catch takes the place of a saved charge that no catch could have spent" {
+  var records = Records { least_spent: Map.of([each(-1, 4001)], spent => ("canteen", spent)) }
+  expect records.stars(:canteen) == 0
+  records.note_catch(:canteen, 4000)
+  expect records.stars(:canteen) == 1
+}
