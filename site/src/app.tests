@@ -52,33 +52,61 @@ fn is_gold(color: TestColor) -> Bool { color.r > 140 and color.r > color.g > col
 
 fn is_blue(color: TestColor) -> Bool { color.b > 120 and color.b > color.r + 15 }
 
-test "each bead is drawn where it is, and in gold only if it bears weight" {
-  set_time_limit(30m)
-  tab = open_world()
-  look_after(tab, 3s)
-
-  // The same try, run outside the page.
-  var twin = Bench(:canteen, Plan.steady(8))
-  for _ in 0..ticks_so_far(tab) { twin.step() }
-  looks = beads.looks(twin.rig)
-  (bearing, idle) =
-    (looks.filter(look => look.is_bearing), looks.filter(look => not look.is_bearing))
-  expect bearing.size > 100 and idle.size > 50
-  expect bearing.chunks(20).all(some_of => is_gold(seen_at(tab, some_of[0].at.x, some_of[0].at.y)))
-  expect idle.chunks(10).all(some_of => is_blue(seen_at(tab, some_of[0].at.x, some_of[0].at.y)))
-}
-
-test "sparks and spray are drawn where they fly" {
-  set_time_limit(30m)
-  tab = open_world()
-  look_after(tab, 2500ms)
-
+// The try that the page opens with, run outside it for as long.
+fn twin_of(tab: BrowserTab) -> (List<beads.Look>, Motes) {
   var twin = Bench(:canteen, Plan.steady(8)), specks = Motes()
   for _ in 0..ticks_so_far(tab) {
     twin.step()
     specks.step(twin)
   }
 
+  (beads.looks(twin.rig), specks)
+}
+
+test "each bead is drawn where it is, and in gold only if it bears weight" {
+  set_time_limit(30m)
+  tab = open_world()
+  look_after(tab, 3s)
+  (looks, specks) = twin_of(tab)
+  (bearing, idle) =
+    (looks.filter(look => look.is_bearing), looks.filter(look => not look.is_bearing))
+  expect bearing.size > 100 and idle.size > 50
+  expect bearing.filter(look => not is_gold(seen_at(tab, look.at.x, look.at.y))) == []
+
+  // A few of the others are behind a spark, or one of the red stops.
+  hidden = idle.map(look => look.at).filter(at => not is_blue(seen_at(tab, at.x, at.y)))
+  expect hidden.size < 10
+  for at in hidden {
+    color = seen_at(tab, at.x, at.y)
+    if specks.all.any(mote => mote.kind == :spark and (mote.at - at).length() < 0.5) {
+      expect is_pale(color)
+    } else {
+      expect is_red(color) and (at.x - 28).abs() > 27.3 and 12.4 < at.y < 14
+    }
+  }
+}
+
+// The beads are still apart here, so none can hide another, and nothing else is in the oil.
+test "all 600 beads are drawn, and no others" {
+  set_time_limit(30m)
+  tab = open_world()
+  look_after(tab, 0s)
+  centers = twin_of(tab).0.map(look => look.at)
+  expect centers.all(at => centers.count(other => (other - at).length() < 0.9) == 1)
+  expect centers.count(at => is_blue(seen_at(tab, at.x, at.y))) == 600
+
+  // These points are close enough together that a stray bead in clear oil would cover one.
+  points = List.filled_by(90 * 51, k => vec2(F32(k % 90), F32(k / 90)) * 0.6 + vec2(1.3, 0.6))
+  clear = points.filter(point => centers.all(at => (at - point).length() > 0.7))
+  expect clear.size > 1500
+  expect clear.filter(at => is_blue(seen_at(tab, at.x, at.y))) == []
+}
+
+test "sparks and spray are drawn where they fly" {
+  set_time_limit(30m)
+  tab = open_world()
+  look_after(tab, 2500ms)
+  (_, specks) = twin_of(tab)
   spark = specks.all.last_where(mote => mote.kind == :spark) else panic("no column has snapped")
   expect is_pale(seen_at(tab, spark.at.x, spark.at.y))
   drop = specks.all

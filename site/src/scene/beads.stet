@@ -4,7 +4,7 @@ import gpu
 import graphics { RenderPass }
 import shading { Quad, Rgb, Vec2, Vec3, rgb, saturate, sqrt, vec2, vec3, white }
 import ../physics/rig { Rig, center_of }
-import ../rules/bath { bead_count }
+import ../rules/bath { Bath, bead_count }
 import ../rules/columns { bears_weight, find_bearing }
 import ./paint { brush_at, circle, magnet_blue, weight_gold }
 
@@ -14,9 +14,16 @@ const heaviest_load = 3200.0
 // `magnetism` and `strain` run from 0 to 1.
 pub data Look { at: Vec2, is_bearing: Bool, magnetism: F32, strain: F32 }
 
+// There's one look for each bead, in that bead's place, and it's marked if that bead bears weight.
+pub spec fn are_looks_of(shown: [Look], bath: Bath) -> Bool {
+  shown.size == bead_count and every at, bead in bath.beads {
+    identical(shown[at].at, center_of(bead).to_f32())
+      and shown[at].is_bearing == bears_weight(bath, at)
+  }
+}
+
 pub fn looks(rig: Rig) -> List<Look> {
-  claim result.size == bead_count
-  claim every at in 0..bead_count { result[at].is_bearing == bears_weight(rig.bath, at) }
+  claim are_looks_of(result, rig.bath)
 
   bearing = find_bearing(rig.bath)
   List.filled_by(bead_count, at => {
@@ -32,6 +39,9 @@ pub fn looks(rig: Rig) -> List<Look> {
 }
 
 pub fn draw(edit pass: RenderPass, beads: [Look]) {
+  claim RenderPass.draw_quads.calls.size == 1
+  claim before RenderPass.draw_quads<Look>(_, items) { items.size == beads.size }
+
   pass.draw_quads(
     gpu.Buffer.of(beads),
     :alpha,

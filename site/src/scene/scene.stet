@@ -79,6 +79,8 @@ pub fn place_under(point: Vec2, canvas_size: Vec2) -> Vec2 {
 }
 
 pub fn Scene.draw(self, canvas: HTMLCanvasElement, bench: Bench, best: Records) {
+  claim before beads.draw(_, shown) { beads.are_looks_of(shown, bench.rig.bath) }
+
   var frame = Frame(canvas)
   camera = camera_for(vec2(F32(frame.width), F32(frame.height)))
   light = frame.render_to_texture(frame.width, frame.height, transparent, (edit pass) => {
@@ -92,6 +94,8 @@ pub fn Scene.draw(self, canvas: HTMLCanvasElement, bench: Bench, best: Records) 
 }
 
 fn Scene.draw_bench(self, edit pass: RenderPass, bench: Bench) {
+  claim beads.draw.calls.size == 1
+
   height = F32(bench.rig.platform())
   carrier = Platform { height, slack: @slack, seconds: @tank.seconds }
   @tank.draw_back(edit pass)
