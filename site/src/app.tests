@@ -397,6 +397,7 @@ fn playhead(tab: BrowserTab) -> Int { number_in(tab, "#drawing .playhead", "x1")
 fn play_into_bar(tab: BrowserTab, bar: Int) {
   while playhead(tab) < bar * 10 - 7 { wait(66ms) }
   expect playhead(tab) < bar * 10
+  expect number_in(tab, ".bar.playing", "x") == 21 + bar * 10
 }
 
 fn drop_steady(tab: BrowserTab, strength: Int) {
@@ -510,6 +511,32 @@ test "redrawing doesn't lose the bars that a flat battery couldn't pay for" {
   set_bars(tab, 1, 36, 3)
   tab.click("Bring back drawing 1")
   expect bars_shown(tab) == List.filled(36, 12)
+}
+
+test "each cup lists its own tries, and choosing it brings back its latest row's drawing" {
+  set_time_limit(30m)
+  tab = open_world()
+  for strength in [20, 19] {
+    drop_steady(tab, strength)
+    wait_for_verdict(tab)
+  }
+
+  // A cup that hasn't been tried keeps what's on the chart.
+  set_bars(tab, 1, 36, 0)
+  set_bars(tab, 1, 9, 20)
+  choose_cup(tab, "Celadon")
+  expect tab.is_visible("Each try will leave its trace here.")
+  tab.click("Drop the cup")
+  wait_for_verdict(tab)
+  expect tab.texts(css(".verdict p"))
+    == ["The battery ran flat, and the columns melted. Spend less before the oil."]
+
+  choose_cup(tab, "Canteen")
+  expect tab.texts(css(".tries td")).chunks(5).map(row => row[..2].join(" "))
+    == ["2 Shattered", "1 Shattered"]
+  expect bars_shown(tab) == List.filled(36, 19)
+  choose_cup(tab, "Celadon")
+  expect bars_shown(tab) == List.filled(9, 20) + List.filled(27, 0)
 }
 
 // ## Stars

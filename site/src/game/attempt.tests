@@ -90,3 +90,8 @@ test "the forces in a trace account for how the platform slowed down" {
     expect (speed - seen).abs() < 0.1
   }
 }
+
+// The claim about the drop is in terms of these.
+expect Cup.all.map(start_height) == [38.0, 43.0, 37.0, 40.0, 38.0, 44.0]
+expect [239, 240].map(tick => Cup.imperial.mass_at(tick)) == [1800.0, 4200.0]
+expect Cup.all.all(cup => cup == :imperial or cup.mass_at(359) == cup.mass)

@@ -69,3 +69,12 @@ test "a rod snaps the columns in its path, and they mend behind it" {
   run(edit rig, 150, drive)
   expect bearing_count(rig) >= before and 16.0 < rig.platform() < height
 }
+
+// The claims about where a bead or the platform goes are in terms of these conversions.
+expect center_of(Bead { id: 0, x: 125_000, y: 7500 }) == vec2(12.5, 0.75)
+expect as_place(vec2(12.50004, 0.75006)) == (125_000, 7501)
+expect [13.0, 14.0001, 38.0, 51.0].map(as_height) == [140_000, 140_001, 380_000, 500_000]
+
+test "a bead that the solver leaves alone comes back to just the same place" (bead: Bead) {
+  expect as_place(center_of(bead)) == (bead.x, bead.y)
+}
