@@ -130,6 +130,7 @@ pub proof fn a_try_spends_what_its_drawing_costs(attempt: Attempt) {
   claim attempt.battery.spent <= due
   claim if attempt.ticks() == tick_count { attempt.battery.spent == due }
 
+  // What's been spent is what's been asked so far, which is at most the whole cost.
   spending_follows_drawing(attempt, attempt.ticks())
   asking_only_grows(attempt.plan, attempt.ticks(), tick_count)
 }
@@ -152,6 +153,8 @@ pub proof fn a_try_runs_flat_when_its_drawing_says(attempt: Attempt, tick: Size)
 
   spending_follows_drawing(attempt, tick)
   if tick < flat_at { asking_only_grows(attempt.plan, tick + 1, flat_at) }
+
+  // Once the drawing has asked for more than the battery holds, it always has.
   if tick > flat_at { asking_only_grows(attempt.plan, flat_at + 1, tick) }
 }
 

@@ -81,7 +81,4 @@ proof fn ids_differ(beads: [Bead], earlier: Int, later: Int, id: Int) {
   require 0 <= earlier < later < beads.size and beads[later].id == id
   require beads.count(bead => bead.id == id) == 1
   claim beads[earlier].id != id
-
-  prove beads[..later] + beads[later..] == beads
-  prove beads[later..].count(bead => bead.id == id) >= 1
 }

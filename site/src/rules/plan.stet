@@ -55,8 +55,6 @@ pub fn Plan.runs_flat_at(self, capacity: Size) -> Int? {
 
   var cost = 0
   for tick in 0..tick_count {
-    invariant cost == @asked_before(tick) <= capacity
-
     cost += @strength_at(tick)
     if cost > capacity { return tick }
   }
@@ -103,13 +101,7 @@ proof fn whole_slots_add_up(plan: Plan, slots: Int) {
   claim plan.asked_before(10 * slots) == 10 * plan.strengths[..slots].sum(strength => Int(strength))
   decreases slots
 
-  if slots > 0 {
-    whole_slots_add_up(plan, slots - 1)
-    prove plan.asked_before(10 * slots)
-        == plan.asked_before(10 * slots - 10) + 10 * plan.strengths[slots - 1] by {
-      unfold plan.asked_before(10 * slots) 10
-    }
-  }
+  if slots > 0 { whole_slots_add_up(plan, slots - 1) }
 }
 
 pub proof fn asking_only_grows(plan: Plan, earlier: Int, later: Int) {
