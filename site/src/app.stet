@@ -14,6 +14,7 @@ import ./physics/iron { Grain, Vec }
 import ./physics/oil
 import ./physics/rig { Rig }
 import ./physics/solver { tick_seconds }
+import ./scene/beads
 import ./scene/scene { Scene }
 import ./session
 import ./sound
@@ -23,6 +24,9 @@ const config = site.Config { wasm: ["site/src/physics/solver"] }
 // No handler or task can get around the bench, which pays for the magnet.
 claim never uses Rig.step except [Bench.step]
 claim never uses Grain.magnetize except [solver.after_tick]
+
+// No beads are drawn but those of the scene.
+claim never uses beads.draw except [Scene.draw]
 
 // A try is the player's only if the button or its key began it, and stars are saved in one place.
 claim never uses Attempt.by_player except [session.drop_cup]

@@ -135,7 +135,7 @@ pub proof fn a_try_spends_what_its_drawing_costs(attempt: Attempt) {
   asking_only_grows(attempt.plan, attempt.ticks(), tick_count)
 }
 
-// The magnet has its full strength until the tick at which the drawing is said to run flat. It
+// The magnet has its bar's strength until the tick at which the drawing is said to run flat. It
 // falls short in that one, and is off from then on.
 pub proof fn a_try_runs_flat_when_its_drawing_says(attempt: Attempt, tick: Size) {
   require tick < attempt.ticks()

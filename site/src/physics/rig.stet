@@ -72,6 +72,9 @@ pub fn Rig.step(edit self, drive: Drive) {
   // One step is one tick of the solver, with just this drive.
   claim solver.after_tick.calls.size == 1
   claim before solver.after_tick(_, given) { identical(given, drive) }
+
+  // The platform goes through the solver too.
+  claim before solver.after_tick(bodies) { bodies.platform == old @platform() }
   claim any solver.after_tick(_) returned moved { @bath.platform == as_height(moved.platform) }
 
   // The solver is handed every bead, and each goes where the solver sent it. One that was left out

@@ -79,6 +79,8 @@ pub fn place_under(point: Vec2, canvas_size: Vec2) -> Vec2 {
 }
 
 pub fn Scene.draw(self, canvas: HTMLCanvasElement, bench: Bench, best: Records) {
+  // A frame draws the bath's beads, and draws them once.
+  claim if succeeds { beads.draw.calls.size == 1 }
   claim before beads.draw(_, shown) { beads.are_looks_of(shown, bench.rig.bath) }
 
   var frame = Frame(canvas)
