@@ -85,6 +85,10 @@ task play {
 }
 
 view Page() {
+  // Nothing on the page runs the solver but the bench. This can't stand with the claims at the top,
+  // since the solver is exported to Wasm, and so counts as a way in of its own.
+  claim never uses solver.after_tick except [Bench.step]
+
   <main class="dark" on.keydown={buttons.press_key(event)}>
     <div class="stage">
       <canvas
