@@ -8,6 +8,13 @@ test "too soft a catch hits bottom" {
   expect played(:canteen, Plan.steady(each(0, 2, 5))).trace.verdict() == :bottomed
 }
 
+// These columns are still pushing hard enough to lift the platform again as it meets the stops.
+test "a platform that only grazes the stops has hit bottom" {
+  (start, early, late, ticks) = each((12, 7, 9, 289), (5, 6, 10, 292))
+  attempt = played(:willow, Plan.through([(start, early), (27, early), (28, late), (35, late)]))
+  expect attempt.trace.verdict() == :bottomed and attempt.ticks() == ticks
+}
+
 test "too stiff a catch breaks the cup" {
   expect played(:canteen, Plan.steady(20)).trace.verdict() == :shattered
 }
