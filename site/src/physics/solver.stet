@@ -44,6 +44,12 @@ export fn after_tick(take bodies: Bodies, drive: Drive, seconds: F64) -> Bodies 
     Grain.magnetize.calls.size == steps_per_tick * bodies.grains.size
   }
 
+  // A try is judged by where each tick leaves the platform. So one that's falling, and is on the
+  // stops at any small step, has to be found there at the end.
+  claim every Bodies.press_on_walls(meanwhile) returned _ {
+    if drive.support is :loose(_) and meanwhile.platform == 14.0 { result.platform == 14.0 }
+  }
+
   if drive.support is :hoisted(height) { bodies.speed = (height - bodies.platform) / tick_seconds }
   current = Current {
     platform: bodies.platform,
