@@ -125,6 +125,8 @@ fn Bodies.move_grains(edit self, flows: [Vec], field: F64) {
 
 fn Bodies.move_platform(edit self, support: Support, lift: F64) {
   if support is :loose(mass) {
+    // Only the hoist can lift it off the stops.
+    if @platform == stop_height { return }
     if @platform < oil.depth { @speed += (lift / mass - sieve_drag * @speed) * step_seconds }
     @speed -= gravity * step_seconds
   }
