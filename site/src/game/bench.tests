@@ -51,6 +51,15 @@ test "rough handling never blows the bath up, or spoils the next try" {
   expect places == Rig(38.0).bath.beads.map(rig.center_of)
 }
 
+test "the platform pushes the rod down, even while it's being swept along the top of the bath" {
+  var bench = Bench(:celadon, Plan.steady(0))
+  for tick in 0..210 {
+    platform = bench.rig.platform()
+    bench.step(Vec { x: if tick % 116 < 58 { 0.0 } else { 56.0 }, y: 40.0 })
+    expect bench.rod is some(center) and center.y <= platform - 2.0
+  }
+}
+
 test "what's drawn behind the playhead counts from the next rehearsal" {
   var bench = Bench(:canteen, Plan.steady(20))
   bench.step()
