@@ -100,6 +100,9 @@ pub fn Bench.step(edit self, pointer: Vec? = none) {
   claim (@fresh_verdict() is not none)
     == (old @phase is :running and @phase is not :running and not old @attempt.is_rehearsal)
 
+  // The rod's radius is 2, and it's never put through the platform.
+  claim if @rod is some(center) { not (center.y > old @rig.platform() - 2.0) }
+
   @rod = pointer.map(at => follow(@rod, at, @rig.platform()))
   @phase_ticks += 1
   match @phase {

@@ -11,6 +11,8 @@ const longest_stride = 0.9
 // Where the rod goes next. It stays under the platform, and is never so quick that it skips a
 // column.
 pub fn follow(rod: Vec?, pointer: Vec, platform: F64) -> Vec {
+  claim not (result.y > platform - 2.0)
+
   goal = pointer.max(vec2(radius, radius)).min(vec2(oil.width, min(platform, oil.depth)) - radius)
   from = rod else return goal
   distance = (goal - from).length()
