@@ -14,9 +14,12 @@ pub fn follow(rod: Vec?, pointer: Vec, platform: F64) -> Vec {
   claim not (result.y > platform - 2.0)
 
   goal = pointer.max(vec2(radius, radius)).min(vec2(oil.width, min(platform, oil.depth)) - radius)
-  from = rod else return goal
+  from = rod else goal
   distance = (goal - from).length()
-  if distance > longest_stride { from.mix(goal, longest_stride / distance) } else { goal }
+  next = if distance > longest_stride { from.mix(goal, longest_stride / distance) } else { goal }
+
+  // The platform may have come down on it on the way.
+  vec2(next.x, min(next.y, platform - radius))
 }
 
 pub fn force_on(bead: Vec, rod: Vec) -> Vec {
