@@ -11,8 +11,9 @@ with test_tabs
 
 // Drawing in software is slow, so it's only switched on for the frames that a test looks at.
 // There are four ticks to a frame, and looking takes one frame.
-fn open_world() -> BrowserTab {
+fn open_world(has_touch_screen: Bool = false) -> BrowserTab {
   tab = open_blank_tab()
+  if has_touch_screen { tab.add_touch_screen() }
   tab.add_gpu()
   tab.resize(1100, 600)
   tab.set_gpu_drawing(false)
@@ -173,6 +174,8 @@ test "the battery drains as the magnet runs, and the gauge's needle follows the 
     > seen_at(tab, at_its_weight.x, at_its_weight.y).r
 }
 
+fn is_glass(color: TestColor) -> Bool { color.g > 110 and color.g > color.b > color.r }
+
 test "the rod is drawn under the pointer, for as long as that's held down" {
   set_time_limit(30m)
   tab = open_world()
@@ -180,8 +183,7 @@ test "the rod is drawn under the pointer, for as long as that's held down" {
   tab.point_at(css("canvas"), left, top)
   tab.pointer_down()
   look_after(tab, 1s)
-  glass = seen_at(tab, 15, 22)
-  expect glass.g > 110 and glass.g > glass.b > glass.r
+  expect is_glass(seen_at(tab, 15, 22))
   tab.pointer_up()
   look_after(tab, 0s)
   expect seen_at(tab, 15, 22).g < 80
@@ -658,4 +660,33 @@ test "the key to the colors stays in sight, however many tries are listed" {
   }
 
   expect_key_in_sight_in_any_window(tab)
+}
+
+// ## Several fingers at once
+
+fn open_touch_screen() -> BrowserTab {
+  tab = open_blank_tab()
+  tab.add_touch_screen()
+  tab.visit("/")
+  tab
+}
+
+test "a second finger on the chart doesn't wipe out the bars between it and the first" {
+  tab = open_touch_screen()
+  tab.finger_down(css("#drawing"), 35.0, 78.0)
+  tab.finger_down(css("#drawing"), 385.0, 132.0, finger: 2)
+  expect bars_shown(tab) == [10] + List.filled(34, 8) + [1]
+}
+
+test "the rod stays with the finger that holds it, while another comes and goes" {
+  set_time_limit(30m)
+  tab = open_world(has_touch_screen: true)
+  (held, other) = (on_canvas(tab, vec2(15, 22)), on_canvas(tab, vec2(40, 10)))
+  tab.finger_down(css("canvas"), held.0, held.1)
+  tab.finger_down(css("canvas"), other.0, other.1, finger: 2)
+  tab.finger_move(css("canvas"), other.0 + 30.0, other.1, finger: 2)
+  wait(500ms)
+  tab.finger_up(finger: 2)
+  look_after(tab, 100ms)
+  expect is_glass(seen_at(tab, 15, 22))
 }
