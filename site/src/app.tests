@@ -1,7 +1,8 @@
+import random
 import shading { Vec2, vec2 }
 import test_tabs { BoundingBox, BrowserTab, TestColor, css, open_blank_tab, open_tab, wait }
 import ./game/bench { Bench }
-import ./rules/plan { Plan }
+import ./rules/plan { Mark, Plan }
 import ./scene/beads
 import ./scene/motes { Motes }
 
@@ -676,6 +677,32 @@ test "a second finger on the chart doesn't wipe out the bars between it and the 
   tab.finger_down(css("#drawing"), 35.0, 78.0)
   tab.finger_down(css("#drawing"), 385.0, 132.0, finger: 2)
   expect bars_shown(tab) == [10] + List.filled(34, 8) + [1]
+}
+
+// The steps are seeded and not generated, because each case needs a real browser.
+test "however fingers come and go on the chart, each draws just its own stroke" {
+  set_time_limit(30m)
+  tab = open_touch_screen()
+  var rng = random.new(each(0..3)), expected = Plan.steady(8), pens = Map<Int, Mark>()
+  for _ in 0..12 {
+    (finger, mark) = (1 + rng.below(3), Mark { slot: rng.below(36), strength: rng.below(21) })
+    (x, y) = (F64(35 + mark.slot * 10), F64(138 - mark.strength * 6))
+    if pens.has(finger) and rng.below(3) == 0 {
+      tab.finger_up(finger: finger)
+      _ = pens.swap_remove(finger)
+      continue
+    }
+
+    if pens.has(finger) {
+      tab.finger_move(css("#drawing"), x, y, finger: finger)
+    } else {
+      tab.finger_down(css("#drawing"), x, y, finger: finger)
+    }
+
+    expected.draw(pens.get(finger) else mark, mark)
+    pens[finger] = mark
+    expect bars_shown(tab) == expected.strengths
+  }
 }
 
 test "the rod stays with the finger that holds it, while another comes and goes" {
