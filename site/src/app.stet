@@ -2,7 +2,6 @@
 import browser
 import gpu
 import graphics
-import shading { vec2 }
 import site
 import ./game/attempt { Attempt }
 import ./game/bench { Bench }
@@ -10,14 +9,14 @@ import ./panel/buttons
 import ./panel/caption { Caption }
 import ./panel/legend { Legend }
 import ./panel/panel { Panel }
-import ./physics/iron { Grain, Vec }
-import ./physics/oil
+import ./physics/iron { Grain }
 import ./physics/rig { Rig }
 import ./physics/solver { tick_seconds }
 import ./scene/beads
 import ./scene/scene { Scene }
 import ./session
 import ./sound
+import ./stirring
 
 const config = site.Config { wasm: ["site/src/physics/solver"] }
 
@@ -35,18 +34,6 @@ claim never uses Storage.set except [session.save_catch]
 
 var screen: HTMLCanvasElement? = none
 var has_gpu: Bool? = none
-
-// Where the pointer is in the world, while it's stirring.
-var pointer: Vec? = none
-
-fn place_of(event: PointerEvent) -> Vec {
-  scene.place_under(vec2(F32(event.x), F32(event.y)), vec2(F32(event.width), F32(event.height)))
-    .to_f64()
-}
-
-fn press(at: Vec) {
-  if 0.0 <= at.x <= oil.width and 0.0 <= at.y <= oil.depth { @pointer = at }
-}
 
 // A browser may take its GPU away, as after a long sleep, and then have none for a while.
 task find_gpu {
@@ -73,7 +60,7 @@ task play {
     unspent = min(unspent + (now - last_frame) / 1000.0, 4.25 * tick_seconds)
     last_frame = now
     while unspent >= tick_seconds {
-      session.step(@pointer)
+      session.step(stirring.place)
       scenery.step(session.world)
       sound.follow(session.world)
       unspent -= tick_seconds
@@ -95,10 +82,10 @@ view Page() {
         role="img"
         aria-label="A teacup on a platform, over a bath of oil and iron beads. Drag through the bath to stir it."
         on.mount={@screen = element}
-        on.pointerdown={if event.button == 0 { press(place_of(event)) }}
-        on.pointermove={if @pointer is not none { @pointer = place_of(event) }}
-        on.pointerup={@pointer = none}
-        on.pointercancel={@pointer = none}
+        on.pointerdown={stirring.press(event)}
+        on.pointermove={stirring.drag(event)}
+        on.pointerup={stirring.lift(event)}
+        on.pointercancel={stirring.lift(event)}
       ></canvas>
       if @has_gpu == false { <p class="alert">"This page needs WebGPU."</p> } else { <Caption/> }
       <Legend/>

@@ -5,6 +5,7 @@ import ./game/bench { Bench }
 import ./rules/plan { Mark, Plan }
 import ./scene/beads
 import ./scene/motes { Motes }
+import ./physics/oil
 
 with test_tabs
 
@@ -683,7 +684,7 @@ test "a second finger on the chart doesn't wipe out the bars between it and the 
 test "however fingers come and go on the chart, each draws just its own stroke" {
   set_time_limit(30m)
   tab = open_touch_screen()
-  var rng = random.new(each(0..3)), expected = Plan.steady(8), pens = Map<Int, Mark>()
+  var rng = random.new(each(0..3)), bars = List.filled(36, 8), pens = Map<Int, Mark>()
   for _ in 0..12 {
     (finger, mark) = (1 + rng.below(3), Mark { slot: rng.below(36), strength: rng.below(21) })
     (x, y) = (F64(35 + mark.slot * 10), F64(138 - mark.strength * 6))
@@ -699,9 +700,19 @@ test "however fingers come and go on the chart, each draws just its own stroke" 
       tab.finger_down(css("#drawing"), x, y, finger: finger)
     }
 
-    expected.draw(pens.get(finger) else mark, mark)
+    // A finger slides in several moves, each of which is rounded, so its line isn't quite straight.
+    (from, shown) = (pens.get(finger) else mark, bars_shown(tab))
+    expect shown[mark.slot] == mark.strength
+    for slot, strength in shown {
+      if min(from.slot, mark.slot) <= slot <= max(from.slot, mark.slot) {
+        expect min(from.strength, mark.strength) <= strength <= max(from.strength, mark.strength)
+      } else {
+        expect strength == bars[slot]
+      }
+    }
+
     pens[finger] = mark
-    expect bars_shown(tab) == expected.strengths
+    bars = shown
   }
 }
 

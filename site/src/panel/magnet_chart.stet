@@ -20,13 +20,16 @@ fn mark_under(event: PointerEvent) -> Mark {
 }
 
 pub view MagnetChart() {
-  var pen: Mark? = none
+  // Where each pointer that's down has got to, by its id.
+  var pens = Map<Int, Mark>()
   var cursor: Slot = 0
   live flat_at = session.drawing.runs_flat_at(session.cup.battery)
 
-  fn draw_to(mark: Mark) {
-    session.draw(@pen else mark, mark)
-    (@pen, @cursor) = (mark, mark.slot)
+  fn draw_to(event: PointerEvent, from: Mark? = none) {
+    mark = mark_under(event)
+    session.draw(from else mark, mark)
+    @pens[event.id] = mark
+    @cursor = mark.slot
   }
 
   fn nudge(change: Int) {
@@ -58,10 +61,10 @@ pub view MagnetChart() {
       aria-valuemax={full_strength}
       aria-valuenow={session.drawing.strengths[@cursor]}
       aria-valuetext="{session.drawing.strengths[@cursor]} at {as_seconds(@cursor * ticks_per_slot)}"
-      on.pointerdown={if event.button == 0 { draw_to(mark_under(event)) }}
-      on.pointermove={if @pen is not none { draw_to(mark_under(event)) }}
-      on.pointerup={@pen = none}
-      on.pointercancel={@pen = none}
+      on.pointerdown={if event.button == 0 { draw_to(event) }}
+      on.pointermove={if @pens.get(event.id) is some(pen) { draw_to(event, from: pen) }}
+      on.pointerup={_ = @pens.swap_remove(event.id)}
+      on.pointercancel={_ = @pens.swap_remove(event.id)}
       on.keydown.left.prevent={@cursor = max(@cursor - 1, 0)}
       on.keydown.right.prevent={@cursor = min(@cursor + 1, slot_count - 1)}
       on.keydown.up.prevent={nudge(1)}
