@@ -728,3 +728,22 @@ test "the rod stays with the finger that holds it, while another comes and goes"
   look_after(tab, 100ms)
   expect is_glass(seen_at(tab, 15, 22))
 }
+
+// ## With only a keyboard
+
+test "the arrow keys push the rod through the bath, for as long as one is held down" {
+  set_time_limit(30m)
+  tab = open_world()
+  tab.focus(css("canvas"))
+
+  // The rod starts at (28, 16), and each press moves it two beads, but not into the glass.
+  for _ in 0..15 { tab.press("left") }
+  for _ in 0..5 { tab.press("right") }
+  tab.key_down("up")
+  for _ in 0..2 { tab.key_repeat("up") }
+  look_after(tab, 1s)
+  expect is_glass(seen_at(tab, 12, 22))
+  if each("let go", "tab away") == "let go" { tab.key_up("up") } else { tab.press("tab") }
+  look_after(tab, 0s)
+  expect not is_glass(seen_at(tab, 12, 22))
+}
