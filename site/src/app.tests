@@ -747,3 +747,16 @@ test "the arrow keys push the rod through the bath, for as long as one is held d
   look_after(tab, 0s)
   expect not is_glass(seen_at(tab, 12, 22))
 }
+
+// The arrow keys reach the cups that aren't chosen.
+test "Tab reaches everything that can be clicked or dragged in" {
+  tab = open_tab("/")
+  controls = "canvas, svg[role=slider], button:not([aria-selected=false])"
+  var reached = Set<Text>()
+  for _ in 0..=tab.count(css(controls)) {
+    tab.press("tab")
+    if tab.count(css(":is({controls}):focus")) == 1 { reached.add(tab.name_of(css(":focus"))) }
+  }
+
+  expect reached.size == tab.count(css(controls)) >= 6
+}
