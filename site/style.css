@@ -18,6 +18,7 @@ body { margin: 0; background: var(--panel); }
 main { display: grid; grid-template-columns: minmax(0, 1fr) clamp(23rem, 31vw, 34rem); height: 100dvh; }
 .stage { position: relative; }
 canvas { position: absolute; inset: 0; width: 100%; height: 100%; touch-action: none; }
+canvas:focus-visible { outline-offset: -4px; }
 .stage .alert { position: absolute; inset: 1rem 1rem auto; }
 
 aside {

@@ -79,13 +79,20 @@ view Page() {
   <main class="dark" on.keydown={buttons.press_key(event)}>
     <div class="stage">
       <canvas
-        role="img"
-        aria-label="A teacup on a platform, over a bath of oil and iron beads. Drag through the bath to stir it."
+        tabindex="0"
+        role="application"
+        aria-label="A teacup on a platform, over a bath of oil and iron beads. Drag through the bath, or hold the arrow keys, to stir it."
         on.mount={@screen = element}
         on.pointerdown={stirring.press(event)}
         on.pointermove={stirring.drag(event)}
         on.pointerup={stirring.lift(event)}
         on.pointercancel={stirring.lift(event)}
+        on.keydown.left.prevent={stirring.push(-1.0, 0.0)}
+        on.keydown.right.prevent={stirring.push(1.0, 0.0)}
+        on.keydown.up.prevent={stirring.push(0.0, 1.0)}
+        on.keydown.down.prevent={stirring.push(0.0, -1.0)}
+        on.keyup={stirring.release_key()}
+        on.blur={stirring.release_key()}
       ></canvas>
       if @has_gpu == false { <p class="alert">"This page needs WebGPU."</p> } else { <Caption/> }
       <Legend/>

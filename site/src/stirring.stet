@@ -1,7 +1,8 @@
-// Where the player is pushing the glass rod.
+// Where the player is pushing the glass rod, with a pointer or the arrow keys.
 import shading { vec2 }
 import ./physics/iron { Vec }
 import ./physics/oil
+import ./physics/rod
 import ./scene/scene
 
 data Pointer { id: Int, at: Vec }
@@ -9,7 +10,11 @@ data Pointer { id: Int, at: Vec }
 // The first pointer to press on the bath holds the rod until it's lifted.
 var holder: Pointer? = none
 
-pub live place = @holder?.at
+// The rod is in the oil only while an arrow key is down, and the next one goes on from there.
+var keyed_place = Vec { x: oil.width / 2.0, y: oil.depth / 2.0 }
+var is_key_down = false
+
+pub live place = if @holder is none and @is_key_down { some(@keyed_place) } else { @holder?.at }
 
 fn place_of(event: PointerEvent) -> Vec {
   scene.place_under(vec2(F32(event.x), F32(event.y)), vec2(F32(event.width), F32(event.height)))
@@ -29,3 +34,13 @@ pub fn drag(event: PointerEvent) {
 pub fn lift(event: PointerEvent) {
   if @holder?.id == event.id { @holder = none }
 }
+
+// Each press, or repeat, moves the rod by its own radius.
+pub fn push(across: F64, up: F64) {
+  low = Vec { x: rod.radius, y: rod.radius }
+  high = Vec { x: oil.width, y: oil.depth } - low
+  @keyed_place = (@keyed_place + Vec { x: across, y: up } * rod.radius).max(low).min(high)
+  @is_key_down = true
+}
+
+pub fn release_key() { @is_key_down = false }

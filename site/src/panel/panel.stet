@@ -24,7 +24,7 @@ pub view Panel() {
     } else {
       <Tries/>
     }
-    <p class="hint muted">"Drag through the bath to snap the columns."</p>
+    <p class="hint muted">"To snap the columns, drag through the bath, or Tab to it and hold an arrow key."</p>
     <tooltips.Tooltips/>
   </aside>
 }
