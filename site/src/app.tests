@@ -760,3 +760,10 @@ test "Tab reaches everything that can be clicked or dragged in" {
 
   expect reached.size == tab.count(css(controls)) >= 6
 }
+
+test "holding W down takes over just once" {
+  tab = open_tab("/")
+  tab.key_down("w")
+  tab.key_repeat("w")
+  expect tab.is_visible("Watch")
+}
