@@ -767,3 +767,16 @@ test "holding W down takes over just once" {
   tab.key_repeat("w")
   expect tab.is_visible("Watch")
 }
+
+test "a shortcut's repeats change nothing on the page" {
+  set_time_limit(30m)
+  tab = open_world()
+  for key in ["d", "s", "w"] {
+    tab.key_down(key)
+    play_into_bar(tab, 2)
+    before = tab.screen()
+    tab.key_repeat(key)
+    expect tab.screen() == before
+    tab.key_up(key)
+  }
+}
