@@ -16,6 +16,7 @@ pub fn press_key(event: KeyEvent) {
   ]
 
   control = @listener.press(event, commands) else return
+  if event.repeat { return }
   match control {
     :drop => session.drop_cup()
     :watch => session.toggle_tour()
