@@ -780,3 +780,35 @@ test "a shortcut's repeats change nothing on the page" {
     tab.key_up(key)
   }
 }
+
+// ## Drawings that haven't been dropped
+
+const undropped = "Bring back an undropped drawing"
+
+test "a drawing outlasts the tour" {
+  tab = open_tab("/")
+  set_bars(tab, 1, 36, 3)
+  expect not tab.is_visible(undropped)
+  tab.click("Watch")
+  expect bars_shown(tab) == List.filled(36, 8)
+  tab.click(undropped)
+  expect bars_shown(tab) == List.filled(36, 3)
+  expect tab.is_visible("Watch") and not tab.is_visible(undropped)
+}
+
+test "a drawing outlasts a look at another cup, until it has a row of its own" {
+  set_time_limit(30m)
+  tab = open_world()
+  drop_steady(tab, 20)
+  wait_for_verdict(tab)
+  set_bars(tab, 1, 36, 19)
+  for title in ["Willow", "Canteen"] { choose_cup(tab, title) }
+  expect bars_shown(tab) == List.filled(36, 20)
+  tab.click(undropped)
+  expect bars_shown(tab) == List.filled(36, 19)
+
+  tab.click("Drop the cup")
+  wait_for_verdict(tab)
+  tab.click("Bring back drawing 1")
+  expect not tab.is_visible(undropped)
+}
