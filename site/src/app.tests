@@ -812,3 +812,34 @@ test "a drawing outlasts a look at another cup, until it has a row of its own" {
   tab.click("Bring back drawing 1")
   expect not tab.is_visible(undropped)
 }
+
+// The steps are seeded and not generated, because each case needs a real browser.
+test "whichever controls are used, a drawing is only ever lost by drawing over it" {
+  set_time_limit(30m)
+  tab = open_world()
+  drop_steady(tab, 20)
+  wait_for_verdict(tab)
+  var rng = random.new(1), made = List<List<Int>>()
+  for step in 0..40 {
+    match rng.below(6) {
+      0 | 1 => {
+        before = bars_shown(tab)
+        set_bars(tab, 1 + step % 36, 36, rng.below(20))
+        made = made.filter(bars => bars != before) + [bars_shown(tab)]
+      }
+      2 => tab.press(["w", "d"][rng.below(2)])
+      3 => choose_cup(tab, ["Canteen", "Willow"][rng.below(2)])
+      4 => if tab.is_visible("Bring back drawing 1") { tab.click("Bring back drawing 1") }
+      else => if tab.is_visible(undropped) { tab.click(undropped) }
+    }
+  }
+
+  expect made.size >= 3
+  tab.press("w")
+  found = made.map(_ => {
+    tab.click(undropped)
+    bars_shown(tab)
+  })
+
+  expect found.sorted() == made.sorted()
+}
