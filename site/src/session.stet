@@ -3,6 +3,7 @@ import storage
 import ./game/attempt { Attempt }
 import ./game/bench { Bench }
 import ./game/cups { Cup }
+import ./game/drafts { Drafts }
 import ./game/logbook { Logbook }
 import ./game/records { Records, earns_stars }
 import ./game/tour { acts }
@@ -11,6 +12,7 @@ import ./rules/plan { Mark }
 
 pub var world = Bench(acts[0].cup, acts[0].plan)
 var log = Logbook()
+var unplayed = Drafts()
 live saved = storage.slot("records", Records())
 
 // The tour keeps a logbook of its own, so that it never crowds out the player's tries.
@@ -22,6 +24,7 @@ pub live is_touring = @touring is not none
 pub live best = @saved.value
 pub live cup = @world.cup()
 pub live drawing = @world.plan
+pub live other_draft = @unplayed.other_than(@drawing)
 pub live tries = (@touring?.log else @log).entries.filter(entry => entry.cup == @cup)
 
 pub fn step(pointer: Vec?) {
@@ -35,6 +38,7 @@ pub fn step(pointer: Vec?) {
 
 fn note(ended: Attempt) {
   if edit @touring is some(shown) { shown.log.add(ended) } else { @log.add(ended) }
+  if ended.is_players { @unplayed.forget(ended.plan) }
   if earns_stars(ended) { save_catch(ended) }
 }
 
@@ -64,7 +68,9 @@ fn take_over() {
 // A stroke shows at once, but a try that's under way only heeds what's ahead of its playhead.
 pub fn draw(from: Mark, to: Mark) {
   take_over()
+  before = copy @drawing
   @world.plan.draw(from, to)
+  @unplayed.note_stroke(before, @world.plan)
 }
 
 pub fn drop_cup() {
@@ -75,6 +81,11 @@ pub fn drop_cup() {
 pub fn bring_back(number: Int) {
   entry = @tries.first_where(other => other.number == number) else return
   @world.plan = entry.plan
+  take_over()
+}
+
+pub fn bring_back_draft() {
+  @world.plan = @other_draft else return
   take_over()
 }
 

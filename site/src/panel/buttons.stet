@@ -45,6 +45,16 @@ pub view Buttons() {
         <Icon name={icons.play}/>"Watch"
       }
     </button>
+    if session.other_draft is not none {
+      <button
+        class="icon"
+        aria-label="Bring back an undropped drawing"
+        data-tip="Bring back a drawing that you haven't dropped"
+        on.click={session.bring_back_draft()}
+      >
+        <Icon name={icons.undo_2}/>
+      </button>
+    }
     <button
       class="icon"
       aria-label="Sound"

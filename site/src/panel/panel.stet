@@ -24,7 +24,9 @@ pub view Panel() {
     } else {
       <Tries/>
     }
-    <p class="hint muted">"To snap the columns, drag through the bath, or Tab to it and hold an arrow key."</p>
+    <p class="hint muted">
+      "To snap the columns, drag through the bath, or Tab to it and hold an arrow key."
+    </p>
     <tooltips.Tooltips/>
   </aside>
 }
