@@ -376,6 +376,17 @@ test "a try waits while the GPU is lost, and then goes on" {
   expect tab.texts(css(".charge")) != charge and is_blue(seen_at(tab, -10, 0))
 }
 
+test "a broken cup is still in pieces when the GPU comes back" {
+  set_time_limit(30m)
+  tab = open_world()
+  drop_with(tab, [(0, 0), (35, 0)])
+  wait(2700ms)
+  tab.lose_gpu(missing_for: 1s)
+  look_after(tab, 2200ms)
+  expect tab.texts(css(".verdict h2")) == ["Hit bottom"]
+  expect is_tea(seen_at(tab, 20, 17.2)) and not is_pale(seen_at(tab, 27, 24.6))
+}
+
 test "a browser with no GPU is told so" {
   expect open_tab("/").is_visible("This page needs WebGPU.")
 }
