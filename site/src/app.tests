@@ -105,10 +105,17 @@ test "all 600 beads are drawn, and no others" {
   expect clear.filter(at => is_blue(seen_at(tab, at.x, at.y))) == []
 }
 
-test "sparks and spray are drawn where they fly" {
+test "sparks and spray are drawn where they fly, even if the GPU was lost on their way" {
   set_time_limit(30m)
   tab = open_world()
-  look_after(tab, 2500ms)
+  if each(false, true) {
+    wait(2400ms)
+    tab.lose_gpu(missing_for: 1s)
+    look_after(tab, 2200ms)
+  } else {
+    look_after(tab, 2500ms)
+  }
+
   (_, specks) = twin_of(tab)
   spark = specks.all.last_where(mote => mote.kind == :spark) else panic("no column has snapped")
   expect is_pale(seen_at(tab, spark.at.x, spark.at.y))
