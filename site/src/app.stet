@@ -35,6 +35,9 @@ claim never uses Storage.set except [session.save_catch]
 var screen: HTMLCanvasElement? = none
 var has_gpu: Bool? = none
 
+// This holds nothing of the GPU's, and has to outlast losing it.
+var scenery = Scene()
+
 // A browser may take its GPU away, as after a long sleep, and then have none for a while.
 task find_gpu {
   loop {
@@ -51,7 +54,6 @@ task find_gpu {
 task play {
   run while @has_gpu == true and @screen is some(canvas)
 
-  var scenery = Scene()
   var last_frame = await Window.next_frame(), unspent = tick_seconds / 4.0
   loop {
     now = await Window.next_frame()
@@ -61,13 +63,13 @@ task play {
     last_frame = now
     while unspent >= tick_seconds {
       session.step(stirring.place)
-      scenery.step(session.world)
+      @scenery.step(session.world)
       sound.follow(session.world)
       unspent -= tick_seconds
     }
 
     graphics.resize_to_display(canvas)
-    scenery.draw(canvas, session.world, session.best)
+    @scenery.draw(canvas, session.world, session.best)
   }
 }
 

@@ -363,9 +363,9 @@ test "keys work the buttons, and a try plays out with the sound on" {
 test "on a phone, the scene, the drawing and the button are all in sight" {
   tab = open_tab("/")
   tab.resize(390, 800)
-  (scenery, drawing) = (tab.bounding_box(css("canvas")), tab.bounding_box(css("#drawing")))
+  (canvas, drawing) = (tab.bounding_box(css("canvas")), tab.bounding_box(css("#drawing")))
   button = tab.bounding_box("Drop the cup")
-  expect scenery.width == 390.0 and not scenery.overlaps(drawing)
+  expect canvas.width == 390.0 and not canvas.overlaps(drawing)
   expect button.y + button.height < 800.0 and not tab.overflows_horizontally(css("html"))
   expect tab.is_visible("bearing weight")
 }
