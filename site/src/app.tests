@@ -636,6 +636,18 @@ test "a catch is saved over bad data" {
   expect tab.stored(:local, "records.unread") == unread
 }
 
+test "a catch keeps the other cups' stars, even those that another tab has only just saved" {
+  set_time_limit(30m)
+  tab = open_world()
+  tab.store(:local, "records", `{"least_spent":{"willow":1750}}`)
+  drop_steady(tab, 7)
+  play_into_bar(tab, 35)
+  tab.store(:local, "records", `{"least_spent":{"willow":1750,"celadon":1600}}`, is_heard: false)
+  wait_for_verdict(tab)
+  tab.reload()
+  expect stars_shown(tab) == [2, 3, 0, 1, 0, 0]
+}
+
 // ## The key to the colors
 
 fn is_in_window(box: BoundingBox, width: Int, height: Int) -> Bool {
