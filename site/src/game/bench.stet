@@ -100,6 +100,14 @@ pub fn Bench.step(edit self, pointer: Vec? = none) {
   claim (@fresh_verdict() is not none)
     == (old @phase is :running and @phase is not :running and not old @attempt.is_rehearsal)
 
+  // A try is never swapped for another with a fresh battery, and only the solver moves its beads.
+  claim if old @phase is :running and not old @attempt.is_rehearsal {
+    @attempt.ticks() == old @attempt.ticks() + 1 and @attempt.is_players == old @attempt.is_players
+  }
+
+  claim before Rig.settle(_, _) { old @phase is :settling }
+  claim never uses Rig.new
+
   // The rod's radius is 2, and it's never put through the platform.
   claim if @rod is some(center) { not (center.y > old @rig.platform() - 2.0) }
 

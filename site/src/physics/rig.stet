@@ -84,6 +84,13 @@ pub fn Rig.step(edit self, drive: Drive) {
       and every at, bead in old @bath.beads { identical(bodies.grains[at].at, center_of(bead)) }
   }
 
+  // A bead comes with no magnetism but what it had.
+  claim before solver.after_tick(bodies) {
+    every at, bead in old @bath.beads {
+      identical(bodies.grains[at].moment, (old @motions)[bead.id].moment)
+    }
+  }
+
   claim any solver.after_tick(_) returned moved {
     moved.grains.size == bead_count and every at, was in old @bath.beads {
       every bead in @bath.beads {

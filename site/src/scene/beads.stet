@@ -40,7 +40,7 @@ pub fn looks(rig: Rig) -> List<Look> {
 
 pub fn draw(edit pass: RenderPass, beads: [Look]) {
   claim RenderPass.draw_quads.calls.size == 1
-  claim before RenderPass.draw_quads<Look>(_, items) { items.size == beads.size }
+  claim before RenderPass.draw_quads<Look>(_, items) { identical(items.items(), beads) }
 
   pass.draw_quads(
     gpu.Buffer.of(beads),
