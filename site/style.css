@@ -87,6 +87,7 @@ span.height { text-decoration: underline dashed; text-underline-offset: 3px; }
 .bottomed { color: #c3a6ff; }
 aside > .tries { flex: 0 1 auto; min-height: 7.5rem; max-height: 22rem; --row-background: var(--panel); }
 .tries :is(td, th) { padding: 0.1rem 0.4rem; }
+.stirred { display: block; line-height: 1; }
 
 .activity, .charge, .legend, .verdict { position: absolute; margin: 0; background: #140b10dd; pointer-events: none; }
 .activity { right: 0.75rem; }

@@ -648,6 +648,91 @@ test "a catch keeps the other cups' stars, even those that another tab has only 
   expect stars_shown(tab) == [2, 3, 0, 1, 0, 0]
 }
 
+// ## Stirred tries
+
+const stirred_words =
+  "You stirred the bath, so this try doesn't count. Drop again to test the drawing."
+
+// Holds the rod in the middle of the bath.
+fn stir_for(tab: BrowserTab, time: Duration) {
+  (left, top) = on_canvas(tab, vec2(28, 16))
+  tab.point_at(css("canvas"), left, top)
+  tab.pointer_down()
+  wait(time)
+  tab.pointer_up()
+}
+
+test "a stirred catch says so and earns nothing, and the same drawing left alone does" {
+  set_time_limit(30m)
+  tab = open_world()
+  drop_steady(tab, 7)
+  play_into_bar(tab, 3)
+  stir_for(tab, 1s)
+  row = finished_row(tab)
+  expect row.starts_with("Caught stirred, ") and row.ends_with(", 2,520")
+  expect tab.name_of(css(".tries td:has(.stirred)")) == "Caught stirred"
+  expect tab.texts(css(".verdict h2, .verdict p")) == ["Caught", stirred_words]
+  expect tab.count(css("polyline.faded")) == 1
+  expect stars_shown(tab) == [0, 0, 0, 0, 0, 0] and tab.stored(:local, "records") is none
+
+  tab.click("Drop the cup")
+  expect finished_row(tab) == "Caught, 1.81×, 2,520"
+  expect tab.texts(css(".verdict h2")) == ["Caught ★★☆"]
+  expect stars_shown(tab) == [2, 0, 0, 0, 0, 0]
+}
+
+test "a try isn't stirred by the rod in the mixing before it, or in the ending after it" {
+  set_time_limit(30m)
+  tab = open_world()
+  drop_steady(tab, 7)
+  stir_for(tab, 600ms)
+  expect tab.is_visible("Mixing the beads")
+  wait_for_verdict(tab)
+  stir_for(tab, 1s)
+  expect finished_row(tab) == "Caught, 1.81×, 2,520"
+  expect tab.texts(css(".verdict h2")) == ["Caught ★★☆"]
+  expect stars_shown(tab) == [2, 0, 0, 0, 0, 0]
+}
+
+test "a mishap that's stirred by the keys isn't blamed on the drawing, and costs no stars" {
+  set_time_limit(30m)
+  tab = open_world()
+  tab.store(:local, "records", `{"least_spent":{"canteen":2160}}`)
+  drop_steady(tab, 0)
+  play_into_bar(tab, 3)
+  tab.focus(css("canvas"))
+  tab.key_down("left")
+  wait(100ms)
+  tab.key_up("left")
+  expect finished_row(tab).starts_with("Hit bottom stirred, ")
+  expect tab.texts(css(".verdict p")) == [stirred_words]
+  expect tab.stored(:local, "records") == `{"least_spent":{"canteen":2160}}`
+}
+
+test "the tour's try can be stirred too" {
+  set_time_limit(30m)
+  tab = open_world()
+  play_into_bar(tab, 3)
+  stir_for(tab, 100ms)
+  expect finished_row(tab).starts_with("Caught stirred, ")
+  expect tab.texts(css(".verdict p")) == ["You stirred the bath."]
+}
+
+test "a try that's given up for another cup leaves no row, no trace and no star" {
+  set_time_limit(30m)
+  tab = open_world()
+  drop_steady(tab, 7)
+  play_into_bar(tab, 20)
+  for title in ["Willow", "Canteen"] {
+    choose_cup(tab, title)
+    wait(4s)
+    expect tab.is_visible("Each try will leave its trace here.")
+    expect tab.count(css("figure polyline")) == 0
+  }
+
+  expect stars_shown(tab) == [0, 0, 0, 0, 0, 0] and tab.stored(:local, "records") is none
+}
+
 // ## The key to the colors
 
 fn is_in_window(box: BoundingBox, width: Int, height: Int) -> Bool {

@@ -42,7 +42,11 @@ fn note(ended: Attempt) {
   if earns_stars(ended) { save_catch(ended) }
 }
 
-fn save_catch(ended: Attempt) { @saved.change(it => it.note(ended)) }
+fn save_catch(ended: Attempt) {
+  proved require earns_stars(ended)
+
+  @saved.change(it => it.note(ended))
+}
 
 fn perform(act: Size) {
   @world.plan = acts[act].plan

@@ -13,11 +13,13 @@ pub const release_tick = 30
 
 // In a rehearsal, the magnet follows the drawing but the hoist never lets go.
 // `plan` has each bar as it was when the playhead entered it, and those ahead as they last stood.
-// A try is the player's if they dropped the cup, and not the tour.
+// A try is the player's if they dropped the cup, and not the tour. It's stirred if the rod has
+// been in the oil at any of its ticks.
 pub type Attempt {
   pub readonly cup: Cup,
   pub readonly is_rehearsal: Bool,
   pub readonly is_players: Bool = false,
+  pub readonly is_stirred: Bool = false,
   pub readonly battery: Battery,
   pub readonly trace: Trace,
   pub readonly plan: Plan = Plan.steady(0),
@@ -33,6 +35,9 @@ pub type Attempt {
   claim every method {
     @cup == old @cup and @is_rehearsal == old @is_rehearsal and @is_players == old @is_players
   }
+  // Nothing before the playhead sets off counts as stirring, and no stirring is forgotten.
+  claim not (@is_stirred and @trace.samples.is_empty())
+  claim every method { @is_stirred or not old @is_stirred }
 
 pub fn Attempt.new(cup: Cup, is_rehearsal: Bool = false) -> Attempt {
   claim result.cup == cup and result.is_rehearsal == is_rehearsal and not result.is_players
@@ -75,6 +80,10 @@ pub fn Attempt.step(edit self, edit rig: Rig, drawing: Plan, rod: Vec? = none) {
   claim @battery.spent
     == old @battery.spent + min(@plan.strength_at(old @ticks()), old @battery.charge)
 
+  // One tick of the rod stirs a try, and the beads of one that isn't stirred never meet it.
+  claim @is_stirred == (old @is_stirred or rod is not none)
+  claim before Rig.step(_, drive) { (drive.rod is none) == (rod is none) and drive.churn == 0.0 }
+
   // The trace gains one sample, which is read from the rig as this tick has left it.
   claim @trace.samples.last() is some(sample)
     and @trace.samples == old @trace.samples + [sample]
@@ -97,6 +106,7 @@ pub fn Attempt.step(edit self, edit rig: Rig, drawing: Plan, rod: Vec? = none) {
   rig.step(Drive { strength, support, rod })
   force = (rig.felt * 100.0).round().to_int_clamped()
   @trace.record(Sample { strength, force, platform: rig.bath.platform })
+  if rod is not none { @is_stirred = true }
 }
 
 // The force is to the nearest hundredth. One too great to count is still over every cup's limit.

@@ -105,6 +105,13 @@ pub fn Bench.step(edit self, pointer: Vec? = none) {
     @attempt.ticks() == old @attempt.ticks() + 1 and @attempt.is_players == old @attempt.is_players
   }
 
+  // Pressing on the bath stirs a try while it's running, and not once it has its verdict.
+  claim if old @phase is :running and not old @attempt.is_rehearsal {
+    @attempt.is_stirred == (old @attempt.is_stirred or pointer is not none)
+  }
+
+  claim if old @phase is :ended(_) and @phase is :ended(_) { @attempt == old @attempt }
+
   claim before Rig.settle(_, _) { old @phase is :settling }
   claim never uses Rig.new
 

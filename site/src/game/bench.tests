@@ -80,3 +80,30 @@ test "what's drawn while the beads are being mixed counts from the first bar" {
   bench.step()
   expect bench.strength() == 5
 }
+
+// After a drop, the beads are mixed and settled for 50 ticks. Left alone, a steady 20 lasts
+// for 132.
+test "one tick of the rod stirs a try, from the playhead setting off to the verdict" {
+  set_time_limit(2m)
+  (rod_tick, is_stirred, length) =
+    each((0, false, 132), (49, false, 132), (50, true, 131), (181, true, 132), (182, false, 132))
+  var bench = Bench(:canteen, Plan.steady(20))
+  bench.drop_for_player()
+  for tick in 0..183 {
+    bench.step(if tick == rod_tick { Vec { x: 2.0, y: 2.0 } } else { none })
+  }
+
+  expect bench.phase == :ended(:shattered) and bench.attempt.ticks() == length
+  expect bench.attempt.is_stirred == is_stirred
+}
+
+test "a try that follows a stirred one goes as if the rod had never been there" {
+  set_time_limit(2m)
+  var fresh = Bench(:canteen, Plan.steady(20)), used = copy fresh
+  for _ in 0..100 { used.step(Vec { x: 28.0, y: 16.0 }) }
+  used.drop_for_player()
+  while used.phase is not :running { used.step(Vec { x: 10.0, y: 5.0 }) }
+  _ = finish_phase(edit used)
+  _ = finish_phase(edit fresh)
+  expect used.attempt.trace == fresh.attempt.trace and not used.attempt.is_stirred
+}

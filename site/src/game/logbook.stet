@@ -13,6 +13,7 @@ pub type Entry {
   pub readonly trace: Trace,
   pub readonly verdict: Verdict,
   pub readonly spent: Size,
+  pub readonly is_stirred: Bool,
 }
   // The drawing that's kept accounts for every tick of the trace, and for the charge.
   claim is_played_from(@trace.samples, @plan, @cup.battery)
@@ -35,6 +36,7 @@ pub fn Logbook.add(edit self, attempt: Attempt) {
     and entry.cup == attempt.cup
     and entry.plan == attempt.plan
     and entry.trace == attempt.trace
+    and entry.is_stirred == attempt.is_stirred
 
   // The other rows stay as they were, except that a full logbook forgets its oldest.
   claim @entries[..@entries.size - 1] == (old @entries)[max(old @entries.size - 59, 0)..]
@@ -49,6 +51,7 @@ pub fn Logbook.add(edit self, attempt: Attempt) {
     trace: attempt.trace,
     verdict,
     spent: attempt.battery.spent,
+    is_stirred: attempt.is_stirred,
   })
 }
 

@@ -18,11 +18,11 @@ pub view Caption() {
       <div class="verdict">
         <h2 class={verdict.name}>
           {words.headline(verdict)}
-          if verdict == :caught and not session.is_touring {
+          if verdict == :caught and not session.is_touring and not entry.is_stirred {
             <span class="stars">" {words.as_stars(entry.cup.stars_for(entry.spent))}"</span>
           }
         </h2>
-        <p>{words.explanation(entry)}</p>
+        <p>{words.explanation(entry, session.is_touring)}</p>
       </div>
     } else {
       <p class="activity">{activity(session.world)}</p>

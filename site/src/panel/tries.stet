@@ -6,13 +6,14 @@ import ../rules/trace { Verdict }
 import ../session
 import ./words
 
-data Row { number: Int, verdict: Verdict, peak: Int, spent: Int }
+data Row { number: Int, verdict: Verdict, is_stirred: Bool, peak: Int, spent: Int }
 Row is Fields
 
 pub view Tries() {
   live rows = session.tries.map(entry => Row {
     number: entry.number,
     verdict: entry.verdict,
+    is_stirred: entry.is_stirred,
     peak: entry.trace.peak(),
     spent: entry.spent,
   })
@@ -36,7 +37,10 @@ pub view Tries() {
     view cell(row, field) {
       match field {
         "number" => "{row.number}"
-        "verdict" => <span class={row.verdict.name}>{words.headline(row.verdict)}</span>
+        "verdict" => <span class={row.verdict.name}>
+          {words.headline(row.verdict)}
+          if row.is_stirred { <small class="stirred muted">" stirred"</small> }
+        </span>
         "peak" => "{words.as_multiple(row.peak)}"
         "spent" => "{row.spent.with_commas()}"
         else => <button

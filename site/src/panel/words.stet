@@ -25,7 +25,12 @@ pub table headline(verdict: Verdict) -> Str {
   :bottomed  => "Hit bottom"
 }
 
-pub fn explanation(entry: Entry) -> Text {
+pub fn explanation(entry: Entry, is_tours: Bool) -> Text {
+  if entry.is_stirred and is_tours { return "You stirred the bath." }
+  if entry.is_stirred {
+    return "You stirred the bath, so this try doesn't count. Drop again to test the drawing."
+  }
+
   (time, peak) = (as_seconds(entry.trace.samples.size), as_multiple(entry.trace.peak()))
   match entry.verdict {
     :caught => "Not a drop spilled, for {entry.spent.with_commas()} units of charge."
