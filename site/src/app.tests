@@ -632,7 +632,8 @@ test "a catch is saved over bad data" {
   drop_steady(tab, 7)
   expect finished_row(tab) == "Caught, 1.81×, 2,520"
   expect stars_shown(tab) == [2, 0, 0, 0, 0, 0]
-  expect tab.stored(:local, "records") == `{"least_spent":{"canteen":2520}}`
+  expect tab.stored(:local, "records")
+    == `{"least_spent":{"canteen":2520},"drawings":{"canteen":[` + "7,".repeat(35) + "7]}}"
   expect tab.stored(:local, "records.unread") == unread
 }
 

@@ -17,6 +17,10 @@ pub fn Plan.steady(strength: Strength) -> Plan {
   Plan { strengths: List.filled(slot_count, strength) }
 }
 
+pub fn Plan.with_strengths(take strengths: List<Strength>) -> Plan? {
+  if strengths.size == slot_count { Plan { strengths } } else { none }
+}
+
 // Joins up these slots and strengths. The magnet is off outside them.
 pub fn Plan.through(corners: [(Slot, Strength)]) -> Plan {
   marks = corners.map(((slot, strength)) => Mark { slot, strength })
