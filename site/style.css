@@ -42,6 +42,11 @@ h1 { font-size: 1.35rem; font-weight: 500; color: #f7e6c8; }
 .cups p { margin: 0; }
 .stars { color: var(--weight); }
 
+/* There's always room for the button, so that a first catch doesn't move the chart under a stroke. */
+.goals { display: flex; justify-content: space-between; align-items: center; gap: 0.75rem; min-height: 2lh; margin-bottom: -0.5rem; }
+.goals p { text-wrap: balance; }
+.goals button { flex: none; }
+
 /* The key is one line on the table's edge, which the scene always shows below the bath. */
 .legend { bottom: 0.4rem; left: 50%; translate: -50%; display: flex; gap: 1em; white-space: nowrap; font-size: clamp(0.75rem, 1.1vw, 1em); }
 .legend i {

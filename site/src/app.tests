@@ -1,3 +1,4 @@
+import json
 import random
 import shading { Vec2, vec2 }
 import test_tabs { BoundingBox, BrowserTab, TestColor, css, open_blank_tab, open_tab, wait }
@@ -649,6 +650,133 @@ test "a catch keeps the other cups' stars, even those that another tab has only 
   expect stars_shown(tab) == [2, 3, 0, 1, 0, 0]
 }
 
+// ## Each cup's best drawing
+
+fn best_shown(tab: BrowserTab) -> List<Text> { tab.texts(css("#best")) }
+
+// Saved text in which Canteen has been caught for 2,160 with these bars, and Celadon with a
+// steady 4.
+fn saved_with(bars: [Int]) -> Text {
+  json.fill(
+    `{"least_spent":{"canteen":2160,"celadon":1440},"drawings":{"canteen":?,"celadon":?}}`,
+    bars.list(),
+    List.filled(36, 4),
+  )
+}
+
+test "the best button has the first of the cheapest catches, which outlasts a reload" {
+  set_time_limit(30m)
+  tab = open_world()
+  for (first, strength, spent) in [(1, 6, "2,160"), (1, 7, "2,520"), (10, 8, "2,160")] {
+    drop_with(tab, [(first - 1, strength), (35, strength)])
+    expect tab.texts(css(".verdict p")) == ["Not a drop spilled, for {spent} units of charge."]
+    expect best_shown(tab) == ["Best: 2,160"]
+  }
+
+  tab.reload()
+  tab.click("Best: 2,160")
+  expect bars_shown(tab) == List.filled(36, 6)
+  expect tab.is_visible("Each try will leave its trace here.")
+  tab.click("Drop the cup")
+  expect finished_row(tab) == "Caught, 1.80×, 2,160"
+  choose_cup(tab, "Willow")
+  expect best_shown(tab) == []
+
+  choose_cup(tab, "Canteen")
+  drop_with(tab, [(10, 7), (35, 7)])
+  expect finished_row(tab) == "Caught, 1.89×, 1,820"
+  for _ in 0..2 {
+    set_bars(tab, 1, 36, 3)
+    tab.click("Best: 1,820")
+    expect bars_shown(tab) == List.filled(10, 0) + List.filled(26, 7)
+    expect stars_shown(tab) == [3, 0, 0, 0, 0, 0]
+    tab.reload()
+  }
+}
+
+test "the best drawing is the one that was played, and repeats its catch for the button's charge" {
+  set_time_limit(30m)
+  tab = open_world()
+
+  // This drawing costs 4,320, so the battery runs flat.
+  drop_steady(tab, 12)
+  play_into_bar(tab, 30)
+  set_bars(tab, 1, 24, 0)
+  expect finished_row(tab) == "Caught, 2.56×, 4,000"
+  tab.reload()
+  tab.click("Best: 4,000")
+  expect bars_shown(tab) == List.filled(36, 12)
+  tab.click("Drop the cup")
+  expect finished_row(tab) == "Caught, 2.56×, 4,000"
+}
+
+test "stars that were saved with no drawing get a best button from a catch that equals them" {
+  set_time_limit(30m)
+  tab = open_world()
+  tab.store(:local, "records", `{"least_spent":{"canteen":2160}}`)
+  tab.reload()
+  expect stars_shown(tab)[0] == 2 and best_shown(tab) == []
+  drop_steady(tab, 7)
+  expect finished_row(tab) == "Caught, 1.81×, 2,520"
+  expect stars_shown(tab)[0] == 2 and best_shown(tab) == []
+  expect tab.stored(:local, "records") == `{"least_spent":{"canteen":2160}}`
+
+  chart = tab.bounding_box(css("#drawing"))
+  drop_steady(tab, 6)
+  wait_for_verdict(tab)
+  expect best_shown(tab) == ["Best: 2,160"]
+  expect tab.bounding_box(css("#drawing")) == chart
+}
+
+test "a bad saved drawing gives no best button, and spoils no stars and no other cup's drawing" {
+  tab = open_with_saved(saved_with(List.filled(35, 6) + each<List<Int>>([], [21])))
+  expect stars_shown(tab) == [2, 0, 0, 2, 0, 0] and best_shown(tab) == []
+  choose_cup(tab, "Celadon")
+  expect bars_shown(tab) == List.filled(36, 8)
+  tab.click("Best: 1,440")
+  expect bars_shown(tab) == List.filled(36, 4)
+}
+
+test "the best button ends the tour, and loses no undropped drawing" {
+  tab = open_with_saved(saved_with(List.filled(36, 6)))
+  set_bars(tab, 1, 36, 3)
+  tab.click("Watch")
+  tab.click("Best: 2,160")
+  expect tab.is_visible("Watch") and bars_shown(tab) == List.filled(36, 6)
+  tab.click(undropped)
+  expect bars_shown(tab) == List.filled(36, 3)
+}
+
+test "in mid-try, the best button counts only ahead of the playhead" {
+  set_time_limit(30m)
+  tab = open_world()
+  tab.store(:local, "records", saved_with(List.filled(36, 6)))
+  drop_steady(tab, 8)
+  play_into_bar(tab, 24)
+  tab.click("Best: 2,160")
+  expect bars_shown(tab) == List.filled(36, 6)
+  expect finished_row(tab) == "Caught, 1.76×, 2,640"
+  tab.click("Bring back drawing 1")
+  expect bars_shown(tab) == List.filled(24, 8) + List.filled(12, 6)
+}
+
+test "at 1280 by 720, both charts, the drop button and the newest row are in sight with the best" {
+  set_time_limit(30m)
+  tab = open_world()
+  tab.resize(1280, 720)
+  tab.store(:local, "records", saved_with(List.filled(36, 6)))
+  for count in 1..=4 {
+    drop_steady(tab, 20)
+    play_into_bar(tab, 2)
+    stir_for(tab, 100ms)
+    expect finished_row(tab).contains("stirred")
+    tab.scroll_by(css("aside"), 0.0, -2000.0)
+    boxes =
+      tab.bounding_boxes(css("#best, figure, .actions, tr:has([aria-label$='drawing {count}'])"))
+    expect boxes.size == 5 and boxes.all(box => is_in_window(box, 1280, 720))
+  }
+}
+
 // ## Stirred tries
 
 const stirred_words =
@@ -675,11 +803,12 @@ test "a stirred catch says so and earns nothing, and the same drawing left alone
   expect tab.texts(css(".verdict h2, .verdict p")) == ["Caught", stirred_words]
   expect tab.count(css("polyline.faded")) == 1
   expect stars_shown(tab) == [0, 0, 0, 0, 0, 0] and tab.stored(:local, "records") is none
+  expect best_shown(tab) == []
 
   tab.click("Drop the cup")
   expect finished_row(tab) == "Caught, 1.81×, 2,520"
   expect tab.texts(css(".verdict h2")) == ["Caught ★★☆"]
-  expect stars_shown(tab) == [2, 0, 0, 0, 0, 0]
+  expect stars_shown(tab) == [2, 0, 0, 0, 0, 0] and best_shown(tab) == ["Best: 2,520"]
 }
 
 test "a try isn't stirred by the rod in the mixing before it, or in the ending after it" {

@@ -23,6 +23,7 @@ var touring: Tour? = Tour {}
 pub live is_touring = @touring is not none
 pub live best = @saved.value
 pub live cup = @world.cup()
+pub live best_catch = @best.best_catch(@cup)
 pub live drawing = @world.plan
 pub live other_draft = @unplayed.other_than(@drawing)
 pub live tries = (@touring?.log else @log).entries.filter(entry => entry.cup == @cup)
@@ -90,6 +91,11 @@ pub fn bring_back(number: Int) {
 
 pub fn bring_back_draft() {
   @world.plan = @other_draft else return
+  take_over()
+}
+
+pub fn bring_back_best() {
+  @world.plan = @best_catch?.plan else return
   take_over()
 }
 
