@@ -92,6 +92,8 @@ span.height { text-decoration: underline dashed; text-underline-offset: 3px; }
 .bottomed { color: #c3a6ff; }
 aside > .tries { flex: 0 1 auto; min-height: 7.5rem; max-height: 22rem; --row-background: var(--panel); }
 .tries :is(td, th) { padding: 0.1rem 0.4rem; }
+.tries tr:has([aria-current=true]) { --row-background: #3d2a1a; }
+.tries tr:has([aria-current=true]) td:first-child { box-shadow: inset 3px 0 var(--weight); }
 .stirred { display: block; line-height: 1; }
 
 .activity, .charge, .legend, .verdict { position: absolute; margin: 0; background: #140b10dd; pointer-events: none; }

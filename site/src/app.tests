@@ -863,6 +863,95 @@ test "a try that's given up for another cup leaves no row, no trace and no star"
   expect stars_shown(tab) == [0, 0, 0, 0, 0, 0] and tab.stored(:local, "records") is none
 }
 
+// ## Seeing a row's trace again
+
+// The force and the height that the chart shows in full.
+fn lines_shown(tab: BrowserTab) -> List<Text?> {
+  if tab.count(css("polyline.weight")) == 0 { return [] }
+  [tab.attribute(css("polyline.weight"), "points"), tab.attribute(css("polyline.height"), "points")]
+}
+
+fn marked_rows(tab: BrowserTab) -> List<Text> {
+  tab.texts(css(".tries tr:has([aria-current=true]) td:first-child"))
+}
+
+// Returns the lines that the try leaves.
+fn traced_drop(tab: BrowserTab, strength: Int) -> List<Text?> {
+  drop_steady(tab, strength)
+  wait_for_verdict(tab)
+  lines_shown(tab)
+}
+
+test "a row's trace is shown again, even from before the last five, until the next drop" {
+  set_time_limit(30m)
+  tab = open_world()
+  first = traced_drop(tab, 20)
+  expect finished_row(tab) == "Shattered, 2.66×, 2,640" and first.size == 2
+  later = [19, 18, 17, 16, 0].map(strength => traced_drop(tab, strength))
+  expect not later.has(first) and marked_rows(tab) == []
+
+  // The last try's ending is still on show.
+  tab.click("Bring back drawing 1")
+  expect lines_shown(tab) == first and marked_rows(tab) == ["1"]
+  expect tab.count(css("polyline.faded")) == 5 and tab.count(css("[role=img] .playhead")) == 0
+  set_bars(tab, 5, 5, 3)
+  wait(6s)
+  expect tab.is_visible("Rehearsing your drawing")
+  expect lines_shown(tab) == first and marked_rows(tab) == ["1"]
+
+  tab.click("Bring back drawing 3")
+  expect lines_shown(tab) == later[1] and marked_rows(tab) == ["3"]
+  tab.click("Bring back drawing 1")
+  drop_steady(tab, 19)
+  expect marked_rows(tab) == []
+  play_into_bar(tab, 5)
+  expect (lines_shown(tab)[0] else "").split(' ').list().size == playhead(tab)
+  wait_for_verdict(tab)
+  expect lines_shown(tab) == later[0] and marked_rows(tab) == []
+}
+
+test "a row's trace stays for the best or an undropped drawing, but not for a cup or the tour" {
+  set_time_limit(30m)
+  tab = open_world()
+  tab.store(:local, "records", saved_with(List.filled(36, 6)))
+  (first, second) = (traced_drop(tab, 20), traced_drop(tab, 0))
+  set_bars(tab, 1, 36, 3)
+  for label in ["Bring back drawing 1", "Best: 2,160", undropped] { tab.click(label) }
+  expect lines_shown(tab) == first and marked_rows(tab) == ["1"]
+
+  choose_cup(tab, "Willow")
+  expect lines_shown(tab) == []
+  choose_cup(tab, "Canteen")
+  expect lines_shown(tab) == second and marked_rows(tab) == []
+
+  for label in ["Bring back drawing 1", "Watch", "Take over"] { tab.click(label) }
+  expect lines_shown(tab) == second and marked_rows(tab) == []
+}
+
+test "a row's trace isn't brought back between a drop and its verdict, or from the tour" {
+  set_time_limit(30m)
+  tab = open_world()
+  (_, second) = (traced_drop(tab, 20), traced_drop(tab, 0))
+  tab.click("Drop the cup")
+  expect tab.is_visible("Mixing the beads")
+  tab.click("Bring back drawing 1")
+  expect bars_shown(tab) == List.filled(36, 20) and marked_rows(tab) == []
+  set_bars(tab, 1, 36, 0)
+  play_into_bar(tab, 5)
+  so_far = lines_shown(tab)
+  tab.click("Bring back drawing 2")
+  expect lines_shown(tab) == so_far and marked_rows(tab) == []
+  wait_for_verdict(tab)
+  expect lines_shown(tab) == second and marked_rows(tab) == []
+
+  // The tour's row has the same number as the player's first.
+  tab.click("Watch")
+  wait_for_verdict(tab)
+  tab.click("Bring back drawing 1")
+  expect bars_shown(tab) == List.filled(36, 8)
+  expect lines_shown(tab) == second and marked_rows(tab) == []
+}
+
 // ## The key to the colors
 
 fn is_in_window(box: BoundingBox, width: Int, height: Int) -> Bool {

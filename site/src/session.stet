@@ -4,7 +4,7 @@ import ./game/attempt { Attempt }
 import ./game/bench { Bench }
 import ./game/cups { Cup }
 import ./game/drafts { Drafts }
-import ./game/logbook { Logbook }
+import ./game/logbook { Entry, Logbook }
 import ./game/records { Records, earns_stars }
 import ./game/tour { acts }
 import ./physics/iron { Vec }
@@ -19,6 +19,14 @@ live saved = storage.slot("records", Records())
 data Tour { act: Size = 0, log: Logbook = Logbook() }
 
 var touring: Tour? = Tour {}
+
+// The row that was brought back, whose trace the force chart shows in place of the latest.
+pub var shown_row: Entry? = none
+
+// It's one of the player's listed rows, and never hides a try that's under way.
+tested claim if @shown_row is some(row) { @tries.has(row) and not @is_touring and not @is_dropping }
+
+live is_dropping = @world.attempt.is_players and @world.attempt.trace.verdict() is none
 
 pub live is_touring = @touring is not none
 pub live best = @saved.value
@@ -59,6 +67,7 @@ pub fn toggle_tour() {
     take_over()
   } else {
     @touring = Tour {}
+    @shown_row = none
     perform(0)
   }
 }
@@ -80,11 +89,13 @@ pub fn draw(from: Mark, to: Mark) {
 
 pub fn drop_cup() {
   take_over()
+  @shown_row = none
   @world.drop_for_player()
 }
 
 pub fn bring_back(number: Int) {
   entry = @tries.first_where(other => other.number == number) else return
+  if not @is_touring and not @is_dropping { @shown_row = entry }
   @world.plan = entry.plan
   take_over()
 }
@@ -102,6 +113,7 @@ pub fn bring_back_best() {
 // A cup that has been tried comes back with the drawing that its last try played.
 pub fn choose(chosen: Cup) {
   take_over()
+  @shown_row = none
   @world.start_over(chosen, is_rehearsal: true)
   if @tries.last() is some(entry) { @world.plan = entry.plan }
 }

@@ -1,4 +1,5 @@
-// The force on the cup in the latest try, over the fading traces of those before it.
+// The force on the cup in the latest try, or in one that's been brought back, over the fading
+// traces of the last few.
 import ../rules/bath
 import ../rules/plan { tick_count }
 import ../rules/trace { Sample, Trace }
@@ -56,7 +57,9 @@ pub view ForceChart() {
           points={points(entry.trace.samples, sample => y_of_force(sample.force))}
         />
       }
-      if not session.world.attempt.is_rehearsal {
+      if session.shown_row is some(entry) {
+        <Lines trace={entry.trace}/>
+      } else if not session.world.attempt.is_rehearsal {
         <Lines trace={session.world.attempt.trace}/>
         <Playhead/>
       } else if @recent.last() is some(entry) {

@@ -46,6 +46,7 @@ pub view Tries() {
         else => <button
           class="ghost icon small"
           aria-label="Bring back drawing {row.number}"
+          aria-current={session.shown_row?.number == row.number}
           data-tip="Bring back this drawing"
           on.click={session.bring_back(row.number)}
         >
