@@ -728,6 +728,17 @@ test "stars that were saved with no drawing get a best button from a catch that 
   expect tab.bounding_box(css("#drawing")) == chart
 }
 
+test "a catch keeps the best drawings that another tab has only just saved" {
+  set_time_limit(30m)
+  tab = open_world()
+  drop_steady(tab, 7)
+  play_into_bar(tab, 35)
+  tab.store(:local, "records", saved_with(List.filled(36, 6)), is_heard: false)
+  expect finished_row(tab) == "Caught, 1.81×, 2,520"
+  expect tab.stored(:local, "records") == saved_with(List.filled(36, 6))
+  expect best_shown(tab) == ["Best: 2,160"]
+}
+
 test "a bad saved drawing gives no best button, and spoils no stars and no other cup's drawing" {
   tab = open_with_saved(saved_with(List.filled(35, 6) + each<List<Int>>([], [21])))
   expect stars_shown(tab) == [2, 0, 0, 2, 0, 0] and best_shown(tab) == []

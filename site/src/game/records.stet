@@ -12,6 +12,14 @@ pub type Records { least_spent: Map<Text, Int> = Map(), drawings: Map<Text, RawJ
   claim every method {
     every cup: Cup { @stars(cup) >= old @stars(cup) }
   }
+  // Nor is a best drawing, except for a cheaper one.
+  claim every method {
+    every cup: Cup {
+      if old @best_catch(cup) is some(was) {
+        @best_catch(cup) is some(now) and (now == was or now.spent < was.spent)
+      }
+    }
+  }
 
 pub Records is Json { omits_defaults = true }
 
@@ -63,14 +71,7 @@ pub fn Records.note(edit self, attempt: Attempt) {
       or (@stars(cup) == old @stars(cup) and @best_catch(cup) == old @best_catch(cup))
   }
 
-  // No drawing is ever lost, except to a cheaper one.
-  claim every cup: Cup {
-    if old @best_catch(cup) is some(was) {
-      @best_catch(cup) is some(now) and (now == was or now.spent < was.spent)
-    }
-  }
-
-  // Nor is one ever put beside a charge that isn't its own.
+  // No drawing is ever put beside a charge that isn't its own.
   claim every cup: Cup {
     if @best_catch(cup) is some(now) and old @best_catch(cup) != now {
       now.spent == min(now.plan.cost(), cup.battery)
