@@ -1,6 +1,7 @@
 // How figures and verdicts are put to the player.
 import ../game/cups { Cup }
 import ../game/logbook { Entry }
+import ../rules/bath
 import ../rules/plan { ticks_per_second }
 import ../rules/trace { Verdict }
 
@@ -25,6 +26,9 @@ pub table headline(verdict: Verdict) -> Str {
   :bottomed  => "Hit bottom"
 }
 
+// This near the stops, it's the packed beads that break a cup, and a weaker magnet won't help.
+fn is_near_stops(platform: Int) -> Bool { platform - bath.stop_height <= 6 * bath.diameter }
+
 pub fn explanation(entry: Entry, is_tours: Bool) -> Text {
   if entry.is_stirred and is_tours { return "You stirred the bath." }
   if entry.is_stirred {
@@ -34,6 +38,7 @@ pub fn explanation(entry: Entry, is_tours: Bool) -> Text {
   (time, peak) = (as_seconds(entry.trace.samples.size), as_multiple(entry.trace.peak()))
   match entry.verdict {
     :caught => "Not a drop spilled, for {entry.spent.with_commas()} units of charge."
+    :shattered if entry.trace.samples.last() is some(last) and is_near_stops(last.platform) => "Braked too late. At {time} the cup felt {peak} its weight. Draw a stronger magnet before that."
     :shattered =>
       "Too stiff. At {time} the cup felt {peak} its weight. Ease off there, or brake sooner."
     :bottomed if entry.spent == entry.cup.battery =>
