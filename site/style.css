@@ -36,6 +36,10 @@ aside > p { margin: 0; }
 h1 { font-size: 1.35rem; font-weight: 500; color: #f7e6c8; }
 .actions .primary { flex: 1; }
 
+/* The others make room for Undropped, since a second line would push the newest row out of sight. */
+.actions:has(#undropped) button:not(.icon) { padding-inline: 0.35rem; }
+.actions:has(#undropped) button:not(.icon) svg { display: none; }
+
 .cups [role=tablist] { display: grid; grid-template-columns: repeat(6, 1fr); gap: 0; margin: 0; }
 .cups [role=tab] { display: grid; justify-items: center; gap: 0; height: auto; margin: 0; padding: 0.25rem 0; font-size: 0.78rem; }
 .cups [role=tabpanel] { margin: 0; padding: 0.5rem 0 0; }

@@ -1141,6 +1141,18 @@ test "a drawing outlasts the tour" {
   expect tab.is_visible("Watch") and not tab.is_visible(undropped)
 }
 
+test "the button for undropped drawings says so, and takes no line of its own" {
+  tab = open_tab("/")
+  set_bars(tab, 1, 36, 3)
+  tab.click("Watch")
+  expect tab.texts(css(".actions button")) == ["Drop the cup", "Take over", "Undropped", ""]
+  for (width, height) in [(1280, 720), (1024, 720), (360, 800)] {
+    tab.resize(width, height)
+    boxes = tab.bounding_boxes(css(".actions button"))
+    expect boxes.all(box => box.y == boxes[0].y and box.x + box.width <= F64(width))
+  }
+}
+
 test "a drawing outlasts a look at another cup, until it has a row of its own" {
   set_time_limit(30m)
   tab = open_world()

@@ -47,12 +47,12 @@ pub view Buttons() {
     </button>
     if session.other_draft is not none {
       <button
-        class="icon"
+        id="undropped"
         aria-label="Bring back an undropped drawing"
         data-tip="Bring back a drawing that you haven't dropped"
         on.click={session.bring_back_draft()}
       >
-        <Icon name={icons.undo_2}/>
+        "Undropped"
       </button>
     }
     <button
