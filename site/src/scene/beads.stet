@@ -3,13 +3,11 @@
 import gpu
 import graphics { RenderPass }
 import shading { Quad, Rgb, Vec2, Vec3, rgb, saturate, sqrt, vec2, vec3, white }
+import ../game/still { shade_of, top_level }
 import ../physics/rig { Rig, center_of }
 import ../rules/bath { Bath, bead_count }
 import ../rules/columns { bears_weight, find_bearing }
 import ./paint { brush_at, circle, magnet_blue, weight_gold }
-
-// A bead that's squeezed this hard is white hot.
-const heaviest_load = 3200.0
 
 // `magnetism` and `strain` run from 0 to 1.
 pub data Look { at: Vec2, is_bearing: Bool, magnetism: F32, strain: F32 }
@@ -28,12 +26,12 @@ pub fn looks(rig: Rig) -> List<Look> {
   bearing = find_bearing(rig.bath)
   List.filled_by(bead_count, at => {
     bead = rig.bath.beads[at]
-    motion = rig.motions[bead.id]
+    shade = shade_of(rig.motions[bead.id])
     Look {
       at: center_of(bead).to_f32(),
       is_bearing: bearing[at],
-      magnetism: saturate(F32(motion.moment.length() * 0.9)),
-      strain: saturate(F32(motion.load / heaviest_load)),
+      magnetism: F32(shade.magnetism) / F32(top_level),
+      strain: F32(shade.strain) / F32(top_level),
     }
   })
 }

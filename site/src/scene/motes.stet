@@ -4,29 +4,23 @@ import gpu
 import graphics { RenderPass }
 import shading { Quad, Rgb, Vec2, abs, direction, random, rgb, saturate, sin, vec2 }
 import ../game/bench { Bench }
+import ../game/snaps { SnapFinder }
 import ../physics/oil
-import ../physics/rig { Rig, center_of }
 import ../physics/solver { tick_seconds }
-import ../rules/bath { bead_count }
 import ./paint { Brush, brush_at, bump }
 
 const seconds = F32(tick_seconds)
 const surface = F32(oil.depth)
 const oil_green = rgb(0.12, 0.5, 0.45)
 
-// A bead has snapped out of its column if it shoots sideways just after carrying a heavy load.
-const snapping_load = 700.0
-const snapping_speed = 4.8
-
 pub type Kind = spark | bubble | spray | glitter
 
 // `life` runs down from 1 to 0.
 pub data Mote { kind: Kind, at: Vec2, velocity: Vec2, size: F32, life: F32 = 1 }
 
-// `recent_loads` is indexed by a bead's id.
-pub type Motes { pub readonly all: List<Mote> = [], recent_loads: List<F64>, rolls: Int = 0 }
+pub type Motes { pub readonly all: List<Mote> = [], snap_finder: SnapFinder, rolls: Int = 0 }
 
-pub fn Motes.new() -> Motes { Motes { recent_loads: List.filled(bead_count, 0.0) } }
+pub fn Motes.new() -> Motes { Motes { snap_finder: SnapFinder() } }
 
 fn Motes.roll(edit self) -> F32 {
   @rolls += 1
@@ -41,23 +35,14 @@ fn Motes.add(edit self, kind: Kind, at: Vec2, velocity: Vec2, size: F32) {
 pub fn Motes.step(edit self, bench: Bench) {
   for edit mote in @all { mote.drift() }
   @all.retain(mote => mote.life > 0)
-  @add_sparks(bench.rig, bench.strength() > 0)
+  snaps = @snap_finder.step(bench.rig, bench.strength() > 0)
+  for at in snaps { @add(:spark, at.to_f32(), Vec2.zero(), 2) }
   @add_wake(F32(bench.rig.platform()), F32(-bench.rig.speed))
   if bench.fresh_verdict() is some(:caught) {
     for k in 0..40 {
       outward = direction(F32(k) * 0.08)
       @add(:glitter, vec2(28, F32(bench.rig.platform()) + 9) + outward * 10, outward * 22, 1.3)
     }
-  }
-}
-
-fn Motes.add_sparks(edit self, rig: Rig, is_magnet_on: Bool) {
-  for bead in rig.bath.beads {
-    motion = rig.motions[bead.id]
-    load = if is_magnet_on { @recent_loads[bead.id] * 0.85 + motion.load * 0.15 } else { 0.0 }
-    has_snapped = load > snapping_load and motion.velocity.x.abs() > snapping_speed
-    if has_snapped { @add(:spark, center_of(bead).to_f32(), Vec2.zero(), 2) }
-    @recent_loads[bead.id] = if has_snapped { 0.0 } else { load }
   }
 }
 
