@@ -7,6 +7,8 @@ import ../rules/battery { Battery }
 import ../rules/plan { Plan, asking_only_grows, slot_count, tick_count, ticks_per_slot }
 import ../rules/trace { Sample, Trace, is_played_from }
 import ./cups { Cup }
+import ./snaps { SnapFinder }
+import ./still { Still }
 
 // The hoist lets go at this tick, so the magnet has a head start.
 pub const release_tick = 30
@@ -14,7 +16,8 @@ pub const release_tick = 30
 // In a rehearsal, the magnet follows the drawing but the hoist never lets go.
 // `plan` has each bar as it was when the playhead entered it, and those ahead as they last stood.
 // A try is the player's if they dropped the cup, and not the tour. It's stirred if the rod has
-// been in the oil at any of its ticks.
+// been in the oil at any of its ticks. `stills` has each moment so far of a try of the player's: the
+// playhead setting off, and the end of each tick. It's empty for any other.
 pub type Attempt {
   pub readonly cup: Cup,
   pub readonly is_rehearsal: Bool,
@@ -23,6 +26,8 @@ pub type Attempt {
   pub readonly battery: Battery,
   pub readonly trace: Trace,
   pub readonly plan: Plan = Plan.steady(0),
+  pub readonly stills: List<Frozen<Still>> = [],
+  snap_finder: SnapFinder = SnapFinder(),
 }
   // The battery has paid for exactly what the magnet has done.
   claim @battery.spent == @trace.samples.sum(sample => Int(sample.strength))
@@ -56,6 +61,12 @@ pub fn Attempt.ticks(self) -> Size { @trace.samples.size }
 
 // The bar that the playhead is in, which it enters as soon as the one before has been played.
 pub fn Attempt.playing_slot(self) -> Size { @ticks() / ticks_per_slot }
+
+pub fn Attempt.set_off(edit self, rig: Rig, rod: Vec?) {
+  require @trace.samples.is_empty()
+
+  if @is_players { @stills = [Frozen.of(Still(rig, rod))] }
+}
 
 // `drawing` is what's on the chart now.
 pub fn Attempt.step(edit self, edit rig: Rig, drawing: Plan, rod: Vec? = none) {
@@ -107,6 +118,9 @@ pub fn Attempt.step(edit self, edit rig: Rig, drawing: Plan, rod: Vec? = none) {
   force = (rig.felt * 100.0).round().to_int_clamped()
   @trace.record(Sample { strength, force, platform: rig.bath.platform })
   if rod is not none { @is_stirred = true }
+  if not @stills.is_empty() {
+    @stills.push(Frozen.of(Still(rig, rod, snaps: @snap_finder.step(rig, strength > 0))))
+  }
 }
 
 // The force is to the nearest hundredth. One too great to count is still over every cup's limit.

@@ -134,7 +134,10 @@ pub fn Bench.step(edit self, pointer: Vec? = none) {
     }
     :settling => {
       @rig.settle((F64(@phase_ticks) / F64(settling_ticks)).powi(2))
-      if @phase_ticks == settling_ticks { (@phase, @phase_ticks) = (:running, 0) }
+      if @phase_ticks == settling_ticks {
+        @attempt.set_off(@rig, @rod)
+        (@phase, @phase_ticks) = (:running, 0)
+      }
     }
   }
 }

@@ -3,6 +3,7 @@ import ../rules/plan { Plan }
 import ../rules/trace { Trace, Verdict, is_played_from }
 import ./attempt { Attempt }
 import ./cups { Cup }
+import ./still { Still }
 
 const most_entries = 60
 
@@ -14,6 +15,7 @@ pub type Entry {
   pub readonly verdict: Verdict,
   pub readonly spent: Size,
   pub readonly is_stirred: Bool,
+  pub readonly stills: List<Frozen<Still>>,
 }
   // The drawing that's kept accounts for every tick of the trace, and for the charge.
   claim is_played_from(@trace.samples, @plan, @cup.battery)
@@ -52,6 +54,7 @@ pub fn Logbook.add(edit self, attempt: Attempt) {
     verdict,
     spent: attempt.battery.spent,
     is_stirred: attempt.is_stirred,
+    stills: attempt.stills,
   })
 }
 

@@ -1,4 +1,6 @@
 import random
+import ../physics/iron { Vec }
+import ../rules/bath { Bath }
 import ../rules/plan { Mark }
 import ./bench { Bench }
 
@@ -40,4 +42,35 @@ test "whatever is drawn during a try, its entry has the bars that it met, and th
   expect again.attempt.trace == entry.trace
   expect again.fresh_verdict() == entry.verdict and again.attempt.battery.spent == entry.spent
   expect entry.plan.strengths == met + bench.plan.strengths[met.size..]
+}
+
+// The rod is held from the mixing into the try, is taken out, and then sweeps across the bath.
+fn pointer_at(tick: Int) -> Vec? {
+  if 40 <= tick < 60 or 150 <= tick < 170 { Vec { x: F64(tick % 50), y: 12.0 } } else { none }
+}
+
+test "a row of the player's keeps each moment of its try, with the rod as it was" {
+  set_time_limit(2m)
+  var bench = Bench(:canteen, Plan.steady(20)), log = Logbook(), tick = 0
+  var seen = List<(Bath, Vec?, F64)>()
+  bench.drop_for_player()
+  while bench.phase is not :ended(_) {
+    bench.step(pointer_at(tick))
+    tick += 1
+    if bench.phase is :running | :ended(_) {
+      seen.push((bench.rig.bath, bench.rod, bench.rig.felt))
+    }
+  }
+
+  log.add(bench.attempt)
+  row = log.entries[0]
+  expect seen.size == row.trace.samples.size + 1 and seen[0].1 is not none
+  expect row.stills.map(kept => (kept.bath(), kept.rod, kept.felt)) == seen
+}
+
+test "the tour's tries and the rehearsals keep no stills" {
+  var bench = Bench(:canteen, Plan.steady(20))
+  bench.start_over(:canteen, is_rehearsal: each(false, true))
+  while bench.attempt.ticks() < 3 { bench.step() }
+  expect bench.attempt.stills.is_empty()
 }
