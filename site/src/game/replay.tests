@@ -1,0 +1,95 @@
+import random
+import ../physics/rig { Rig }
+import ../rules/plan { Plan }
+import ./bench { Bench }
+import ./cups { Cup }
+import ./logbook { Logbook }
+
+// Drops a steady drawing, and opens its row's replay. Also returns the bench as it was at each
+// moment.
+pub fn replayed(cup: Cup, strength: Strength) -> (Replay, List<Seen>) {
+  var bench = Bench(cup, Plan.steady(strength)), log = Logbook(), seen = List<Seen>()
+  bench.drop_for_player()
+  while bench.phase is not :ended(_) {
+    bench.step()
+    if bench.phase is :running | :ended(_) {
+      seen.push(Seen { rig: bench.rig, charge: bench.attempt.battery.charge })
+    }
+  }
+
+  log.add(bench.attempt)
+  (Replay.of(log.entries[0]) else panic("the row has no stills"), seen)
+}
+
+pub data Seen { rig: Rig, charge: Int }
+
+// The force, the magnet, the height, the beads that bear weight and the battery.
+fn figures_at(edit shown: Replay, moment: Int) -> List<Int> {
+  shown.go_to(moment)
+  readout = shown.readout()
+  [readout.force, readout.strength, readout.height, readout.bearing, shown.charge()]
+}
+
+test "a replay plays a moment a tick, or one in four, and pauses at the last" {
+  set_time_limit(2m)
+  var shown = replayed(:canteen, 20).0
+  for _ in 0..131 { shown.step() }
+  expect shown.moment == 131 and shown.is_playing
+  for _ in 0..5 { shown.step() }
+  expect shown.moment == 132 and not shown.is_playing
+
+  shown.set_slow(true)
+  shown.play_or_pause()
+  expect shown.moment == 0 and shown.is_playing
+  for _ in 0..240 { shown.step() }
+  expect shown.moment == 60
+  shown.play_or_pause()
+  for _ in 0..8 { shown.step() }
+  expect shown.moment == 60 and not shown.is_playing
+}
+
+test "a shattered cup's figures, at its first and last moments and beyond them" {
+  set_time_limit(2m)
+  var shown = replayed(:canteen, 20).0
+  expect [132, 133].all(moment => figures_at(edit shown, moment) == [266, 20, 159, 294, 1360])
+  expect figures_at(edit shown, 120) == [54, 20, 173, 157, 1600]
+  expect [0, -1].all(moment => figures_at(edit shown, moment) == [100, 0, 240, 0, 4000])
+}
+
+test "the peak is the first of two equal moments, and a battery runs flat when it did" {
+  set_time_limit(2m)
+  var shown = replayed(:canteen, 12).0
+  expect shown.peak_moment() == 159
+  expect [159, 160].map(moment => figures_at(edit shown, moment)[0]) == [256, 256]
+  [_, strength, height, _, charge] = figures_at(edit shown, 159) else panic("there are five")
+  expect (strength, height, charge) == (12, 136, 2092)
+  flat = [333, 334, 335].map(moment => figures_at(edit shown, moment))
+  expect flat.map(figures => (figures[1], figures[4])) == [(12, 4), (4, 0), (0, 0)]
+}
+
+// The steps are seeded and not generated, because each case runs the physics for a whole try.
+test "however a moment is reached, it has the try's own beads, gauge and battery" {
+  set_time_limit(5m)
+  (cup, strength) = each((Cup.imperial, 8), (Cup.celadon, 4), (Cup.kintsugi, 0))
+  (opened, seen) = replayed(cup, strength)
+  var shown = opened, rng = random.new(strength)
+  for _ in 0..500 {
+    match rng.below(6) {
+      0 => shown.go_to(rng.below(400) - 20)
+      1 => shown.play_or_pause()
+      2 => shown.set_slow(rng.below(2) == 0)
+      else => for _ in 0..rng.below(40) { shown.step() }
+    }
+
+    was = seen[shown.moment]
+    expect shown.still().bath() == was.rig.bath and shown.still().felt == was.rig.felt
+    expect shown.charge() == was.charge
+  }
+}
+
+test "a row of the tour's can't be replayed" {
+  var bench = Bench(:canteen, Plan.steady(20)), log = Logbook()
+  while bench.phase is :running { bench.step() }
+  log.add(bench.attempt)
+  expect Replay.of(log.entries[0]) is none
+}
