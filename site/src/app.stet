@@ -69,7 +69,7 @@ task play {
     }
 
     graphics.resize_to_display(canvas)
-    @scenery.draw(canvas, session.world, session.best)
+    @scenery.draw(canvas, session.world, none, session.best)
   }
 }
 

@@ -7,7 +7,7 @@ import ./logbook { Logbook }
 
 // Drops a steady drawing, and opens its row's replay. Also returns the bench as it was at each
 // moment.
-pub fn replayed(cup: Cup, strength: Strength) -> (Replay, List<Seen>) {
+fn replayed(cup: Cup, strength: Strength) -> (Replay, List<Seen>) {
   var bench = Bench(cup, Plan.steady(strength)), log = Logbook(), seen = List<Seen>()
   bench.drop_for_player()
   while bench.phase is not :ended(_) {
@@ -21,7 +21,7 @@ pub fn replayed(cup: Cup, strength: Strength) -> (Replay, List<Seen>) {
   (Replay.of(log.entries[0]) else panic("the row has no stills"), seen)
 }
 
-pub data Seen { rig: Rig, charge: Int }
+data Seen { rig: Rig, charge: Int }
 
 // The force, the magnet, the height, the beads that bear weight and the battery.
 fn figures_at(edit shown: Replay, moment: Int) -> List<Int> {

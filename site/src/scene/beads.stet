@@ -3,9 +3,9 @@
 import gpu
 import graphics { RenderPass }
 import shading { Quad, Rgb, Vec2, Vec3, rgb, saturate, sqrt, vec2, vec3, white }
-import ../game/still { shade_of, top_level }
+import ../game/still { Shade, Still, shade_of, top_level }
 import ../physics/rig { Rig, center_of }
-import ../rules/bath { Bath, bead_count }
+import ../rules/bath { Bath, BeadId, bead_count }
 import ../rules/columns { bears_weight, find_bearing }
 import ./paint { brush_at, circle, magnet_blue, weight_gold }
 
@@ -23,10 +23,20 @@ pub spec fn are_looks_of(shown: [Look], bath: Bath) -> Bool {
 pub fn looks(rig: Rig) -> List<Look> {
   claim are_looks_of(result, rig.bath)
 
-  bearing = find_bearing(rig.bath)
+  shaded(rig.bath, id => shade_of(rig.motions[id]))
+}
+
+pub fn looks_in(taken: Still) -> List<Look> {
+  claim are_looks_of(result, taken.bath())
+
+  shaded(taken.bath(), id => taken.shade(id))
+}
+
+fn shaded(bath: Bath, shade_for: fn(BeadId) -> Shade) -> List<Look> {
+  bearing = find_bearing(bath)
   List.filled_by(bead_count, at => {
-    bead = rig.bath.beads[at]
-    shade = shade_of(rig.motions[bead.id])
+    bead = bath.beads[at]
+    shade = shade_for(bead.id)
     Look {
       at: center_of(bead).to_f32(),
       is_bearing: bearing[at],

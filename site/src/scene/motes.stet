@@ -5,7 +5,10 @@ import graphics { RenderPass }
 import shading { Quad, Rgb, Vec2, abs, direction, random, rgb, saturate, sin, vec2 }
 import ../game/bench { Bench }
 import ../game/snaps { SnapFinder }
+import ../game/still { Still }
+import ../physics/iron { Vec }
 import ../physics/oil
+import ../physics/rig { in_diameters }
 import ../physics/solver { tick_seconds }
 import ./paint { Brush, brush_at, bump }
 
@@ -33,17 +36,26 @@ fn Motes.add(edit self, kind: Kind, at: Vec2, velocity: Vec2, size: F32) {
 }
 
 pub fn Motes.step(edit self, bench: Bench) {
-  for edit mote in @all { mote.drift() }
-  @all.retain(mote => mote.life > 0)
   snaps = @snap_finder.step(bench.rig, bench.strength() > 0)
-  for at in snaps { @add(:spark, at.to_f32(), Vec2.zero(), 2) }
-  @add_wake(F32(bench.rig.platform()), F32(-bench.rig.speed))
+  @advance(snaps, bench.rig.platform(), bench.rig.speed)
   if bench.fresh_verdict() is some(:caught) {
     for k in 0..40 {
       outward = direction(F32(k) * 0.08)
       @add(:glitter, vec2(28, F32(bench.rig.platform()) + 9) + outward * 10, outward * 22, 1.3)
     }
   }
+}
+
+// The same, for a tick that's being replayed.
+pub fn Motes.step_into(edit self, taken: Still) {
+  @advance(taken.snaps, in_diameters(taken.platform), taken.speed)
+}
+
+fn Motes.advance(edit self, snaps: [Vec], platform: F64, speed: F64) {
+  for edit mote in @all { mote.drift() }
+  @all.retain(mote => mote.life > 0)
+  for at in snaps { @add(:spark, at.to_f32(), Vec2.zero(), 2) }
+  @add_wake(F32(platform), F32(-speed))
 }
 
 // The platform throws up spray as it goes in, and sheds the air in its holes as it sinks.

@@ -2,8 +2,7 @@
 import gpu
 import graphics { RenderPass }
 import shading { Quad, Vec2, vec2 }
-import ../game/attempt { Attempt }
-import ../game/cups { ballast_tick, bare_mass }
+import ../game/cups { Cup, ballast_tick, bare_mass }
 import ./paint { block, brass, brush_at, polished }
 
 data Weight { foot: Vec2, radius: F32 }
@@ -13,14 +12,16 @@ fn pair(origin: Vec2, reach: F32, mass: F64) -> List<Weight> {
   [-reach, reach].map(x => Weight { foot: origin + vec2(x, 1.5), radius: F32(mass.sqrt() / 18.0) })
 }
 
-pub fn draw(edit pass: RenderPass, attempt: Attempt, origin: Vec2) {
-  var weights = pair(origin, 15.5, attempt.cup.mass - bare_mass)
+// How far the ballast has still to fall, this many ticks into a try. It's called off if the try ends
+// before it lands.
+pub fn ballast_fall(ticks: Size, has_ended: Bool) -> F32? {
+  ticks_to_fall = max(ballast_tick - ticks, 0)
+  if ticks_to_fall == 0 or not has_ended { F32(ticks_to_fall) * 0.9 } else { none }
+}
 
-  // The ballast is never let go in a rehearsal, and is called off if the try ends before it lands.
-  ticks_to_fall = max(ballast_tick - attempt.ticks(), 0)
-  if not attempt.is_rehearsal and (ticks_to_fall == 0 or attempt.trace.verdict() is none) {
-    weights += pair(origin + vec2(0, F32(ticks_to_fall) * 0.9), 22.5, attempt.cup.ballast())
-  }
+pub fn draw(edit pass: RenderPass, cup: Cup, fall: F32?, origin: Vec2) {
+  var weights = pair(origin, 15.5, cup.mass - bare_mass)
+  if fall is some(height) { weights += pair(origin + vec2(0, height), 22.5, cup.ballast()) }
 
   pass.draw_quads(
     gpu.Buffer.of(weights),

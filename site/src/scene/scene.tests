@@ -1,0 +1,78 @@
+import ../game/cups { Cup }
+import ../game/logbook { Logbook }
+import ../physics/iron { Vec }
+import ../rules/plan { Plan }
+
+// A try of the player's, with the scene and its sight as they were at each moment.
+data Played { replay: Replay, scenes: List<Scene>, sights: List<Sight> }
+
+// The rod sweeps through the bath for a second from bar 15, if at all.
+fn played(cup: Cup, strength: Strength, is_stirred: Bool = false) -> Played {
+  var bench = Bench(cup, Plan.steady(strength)), log = Logbook(), scene = Scene()
+  var scenes = List<Scene>(), sights = List<Sight>()
+  bench.drop_for_player()
+  while bench.phase is not :ended(_) {
+    swept = bench.attempt.ticks() - 140
+    bench.step(if is_stirred and 0 <= swept < 60 { Vec { x: F64(swept), y: 12.0 } } else { none })
+    scene.step(bench)
+    if bench.phase is :running | :ended(_) {
+      scenes.push(scene)
+      sights.push(sight.of_bench(bench))
+    }
+  }
+
+  log.add(bench.attempt)
+  Played { replay: Replay.of(log.entries[0]) else panic("the row has no stills"), scenes, sights }
+}
+
+fn sparks_in(scene: Scene) -> List<Vec2> {
+  scene.motes.all.filter(mote => mote.kind == :spark).map(mote => mote.at)
+}
+
+test "each moment of a replay is seen just as it was in the try, going either way" {
+  set_time_limit(5m)
+  (cup, strength, is_stirred) =
+    each((Cup.imperial, 8, false), (Cup.imperial, 20, false), (Cup.canteen, 7, true))
+  Played { replay: opened, scenes, sights } = played(cup, strength, is_stirred)
+  expect sights.count(seen => seen.rod is not none) == if is_stirred { 60 } else { 0 }
+  var replay = opened, scene = Scene()
+  for moment, seen in sights {
+    scene.follow(replay)
+    expect sight.of_replay(replay) == seen and scene.charge == scenes[moment].charge
+    if replay.is_playing { expect sparks_in(scene) == sparks_in(scenes[moment]) }
+    replay.step()
+  }
+
+  for moment, seen in reverse sights {
+    replay.go_to(moment)
+    scene.follow(replay)
+    expect sight.of_replay(replay) == seen and scene.charge == scenes[moment].charge
+  }
+}
+
+test "nothing lingers from the ending, from another moment, or from a replay that's closed" {
+  set_time_limit(2m)
+  Played { replay: opened, scenes, .. } = played(:canteen, 20)
+  var replay = copy opened, scene = copy scenes[132]
+  expect scene.wreck is not none
+  for _ in 0..130 {
+    scene.follow(replay)
+    replay.step()
+  }
+
+  expect scene.wreck is none and not sparks_in(scene).is_empty()
+  var closed = copy scene
+  closed.step(Bench(:canteen, Plan.steady(0)))
+  expect closed.motes.all.is_empty()
+
+  // The replay starts afresh, is paused, or jumps.
+  match each(none, some(129), some(130), some(60)) {
+    some(moment) => replay.go_to(moment)
+    none => replay = opened
+  }
+
+  var fresh = Scene()
+  fresh.follow(replay)
+  scene.follow(replay)
+  expect scene == fresh and scene.motes.all.is_empty()
+}
