@@ -98,6 +98,9 @@ aside > .tries { flex: 0 1 auto; min-height: 7.5rem; max-height: 22rem; --row-ba
 .tries :is(td, th) { padding: 0.1rem 0.4rem; }
 .tries tr:has([aria-current=true]) { --row-background: #3d2a1a; }
 .tries tr:has([aria-current=true]) td:first-child { box-shadow: inset 3px 0 var(--weight); }
+.tries td:has(.row-buttons) { padding-inline: 0; }
+.row-buttons { display: flex; justify-content: end; gap: 0.1rem; }
+.row-buttons button:not(.icon) { padding-inline: 0.35rem; font-size: 0.75rem; }
 .stirred { display: block; line-height: 1; }
 
 .activity, .charge, .legend, .verdict { position: absolute; margin: 0; background: #140b10dd; pointer-events: none; }
@@ -116,6 +119,7 @@ aside > .tries { flex: 0 1 auto; min-height: 7.5rem; max-height: 22rem; --row-ba
   text-align: center;
   animation: appear 0.5s;
 }
+.verdict.brief { width: auto; padding-block: 0.2rem; white-space: nowrap; }
 .verdict h2 { margin: 0; font: 500 clamp(1.2rem, 3vw, 2rem) var(--font-heading); }
 .verdict p { margin: 0.2rem 0 0; }
 @keyframes appear { from { opacity: 0; } }

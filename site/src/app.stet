@@ -63,13 +63,20 @@ task play {
     last_frame = now
     while unspent >= tick_seconds {
       session.step(stirring.place)
-      @scenery.step(session.world)
+      if session.replay is some(open) {
+        @scenery.follow(open)
+      } else {
+        @scenery.step(session.world)
+      }
+
       sound.follow(session.world)
       unspent -= tick_seconds
     }
 
+    // A replay can jump between two ticks.
+    if session.replay is some(open) { @scenery.follow(open) }
     graphics.resize_to_display(canvas)
-    @scenery.draw(canvas, session.world, none, session.best)
+    @scenery.draw(canvas, session.world, session.replay, session.best)
   }
 }
 

@@ -1200,3 +1200,87 @@ test "whichever controls are used, a drawing is only ever lost by drawing over i
 
   expect found.sorted() == made.sorted()
 }
+
+// ## Replays
+
+// Both charts' playheads, which have to agree.
+fn moment_shown(tab: BrowserTab) -> Int {
+  expect number_in(tab, "#force .playhead", "x1") - 30 == playhead(tab)
+  playhead(tab)
+}
+
+// What the scene says: the battery, what's going on, and any verdict.
+fn captions(tab: BrowserTab) -> List<Text> { tab.texts(css(".charge b, .activity, .verdict")) }
+
+fn is_replaying(tab: BrowserTab) -> Bool { captions(tab)[1].starts_with("Replaying") }
+
+test "a replay takes the ending's place, pauses on the verdict, and closes to a rehearsal" {
+  set_time_limit(30m)
+  tab = open_world()
+  lines = traced_drop(tab, 20)
+  set_bars(tab, 1, 36, 5)
+  tab.click("Replay try 1")
+  expect captions(tab) == ["4,000", "Replaying try 1"] and moment_shown(tab) == 0
+  expect marked_rows(tab) == ["1"] and lines_shown(tab) == lines
+  wait(1s)
+  moment = moment_shown(tab)
+  expect 56 <= moment <= 64 and captions(tab)[0] == (4000 - 20 * moment).with_commas()
+  expect number_in(tab, ".bar.playing", "x") == 31 + moment / 10 * 10
+
+  // By now the ending would have left the cup in pieces on the stops.
+  look_after(tab, 3s)
+  expect captions(tab) == ["1,360", "Replaying try 1", "Shattered"] and moment_shown(tab) == 132
+  expect is_pale(seen_at(tab, 27, 38)) and not is_tea(seen_at(tab, 18.5, 33.1))
+
+  tab.press("escape")
+  expect captions(tab) == ["4,000", "Mixing the beads"]
+  play_into_bar(tab, 2)
+  expect captions(tab) == [(4000 - 5 * playhead(tab)).with_commas(), "Rehearsing your drawing"]
+  expect marked_rows(tab) == ["1"] and lines_shown(tab) == lines
+  expect bars_shown(tab) == List.filled(36, 5) and tab.count(css("polyline.faded")) == 1
+}
+
+test "a replay is closed by a drop, a cup, the tour or another row, and by nothing else" {
+  set_time_limit(30m)
+  tab = open_world()
+  tab.store(:local, "records", saved_with(List.filled(36, 6)))
+  (first, second) = (traced_drop(tab, 20), traced_drop(tab, 19))
+  tab.click("Replay try 1")
+  wait(500ms)
+  before = (captions(tab), moment_shown(tab))
+  set_bars(tab, 1, 36, 3)
+  choose_cup(tab, "Canteen")
+  for (label, strength) in [("Best: 2,160", 6), (undropped, 3), ("Bring back drawing 1", 20)] {
+    tab.click(label)
+    expect bars_shown(tab) == List.filled(36, strength)
+    expect (captions(tab), moment_shown(tab)) == before and lines_shown(tab) == first
+  }
+
+  for number in [1, 2] {
+    tab.click("Replay try {number}")
+    expect captions(tab) == ["4,000", "Replaying try {number}"] and moment_shown(tab) == 0
+    wait(200ms)
+  }
+
+  expect marked_rows(tab) == ["2"] and lines_shown(tab) == second
+  tab.click("Bring back drawing 1")
+  expect not is_replaying(tab) and marked_rows(tab) == ["1"] and lines_shown(tab) == first
+
+  tab.click("Replay try 1")
+  choose_cup(tab, "Willow")
+  expect captions(tab) == ["2,400", "Mixing the beads"]
+  choose_cup(tab, "Canteen")
+  tab.click("Replay try 1")
+  tab.click("Drop the cup")
+  expect not is_replaying(tab) and marked_rows(tab) == [] and tab.is_disabled("Replay try 1")
+
+  // The tour's row has the same number as the player's first.
+  tab.press("w")
+  tab.press("w")
+  tab.click("Replay try 1")
+  tab.click("Watch")
+  expect not is_replaying(tab)
+  wait_for_verdict(tab)
+  expect tab.is_visible("Bring back drawing 1") and not tab.is_visible("Replay try 1")
+  expect tab.stored(:local, "records") == saved_with(List.filled(36, 6))
+}

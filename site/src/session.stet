@@ -6,6 +6,7 @@ import ./game/cups { Cup }
 import ./game/drafts { Drafts }
 import ./game/logbook { Entry, Logbook }
 import ./game/records { Records, earns_stars }
+import ./game/replay { Replay }
 import ./game/tour { acts }
 import ./physics/iron { Vec }
 import ./rules/plan { Mark }
@@ -26,17 +27,32 @@ pub var shown_row: Entry? = none
 // It's one of the player's listed rows, and never hides a try that's under way.
 tested claim if @shown_row is some(row) { @tries.has(row) and not @is_touring and not @is_dropping }
 
-live is_dropping = @world.attempt.is_players and @world.attempt.trace.verdict() is none
+// While this is open, the bench waits out of sight at the start of its mixing.
+pub var replay: Replay? = none
+
+// It's always of the row that's marked.
+tested claim if @replay is some(open) {
+  @shown_row == open.row and @world.attempt.is_rehearsal and @world.phase == :mixing
+}
+
+pub live is_dropping = @world.attempt.is_players and @world.attempt.trace.verdict() is none
 
 pub live is_touring = @touring is not none
+pub live is_replaying = @replay is not none
 pub live best = @saved.value
 pub live cup = @world.cup()
 pub live best_catch = @best.best_catch(@cup)
 pub live drawing = @world.plan
 pub live other_draft = @unplayed.other_than(@drawing)
+pub live playhead = @replay?.moment else @world.attempt.ticks()
+pub live charge = @replay?.charge() else @world.attempt.battery.charge
 pub live tries = (@touring?.log else @log).entries.filter(entry => entry.cup == @cup)
 
 pub fn step(pointer: Vec?) {
+  if edit @replay is some(open) { open.step() } else { step_bench(pointer) }
+}
+
+fn step_bench(pointer: Vec?) {
   @world.step(pointer)
   if @world.fresh_verdict() is not none { note(@world.attempt) }
   if @world.attempt.is_rehearsal and edit @touring is some(shown) {
@@ -67,7 +83,7 @@ pub fn toggle_tour() {
     take_over()
   } else {
     @touring = Tour {}
-    @shown_row = none
+    show_row(none)
     perform(0)
   }
 }
@@ -89,13 +105,28 @@ pub fn draw(from: Mark, to: Mark) {
 
 pub fn drop_cup() {
   take_over()
-  @shown_row = none
+  show_row(none)
   @world.drop_for_player()
 }
 
+// A replay stays open only for as long as its own row is on show.
+fn show_row(take row: Entry?) {
+  if row?.number != @replay?.row.number { close_replay() }
+  @shown_row = row
+}
+
+pub fn open_replay(number: Int) {
+  if @is_touring or @is_dropping { return }
+  entry = @tries.first_where(other => other.number == number) else return
+  (@shown_row, @replay) = (entry, Replay.of(entry))
+  @world.start_over(@cup, is_rehearsal: true)
+}
+
+pub fn close_replay() { @replay = none }
+
 pub fn bring_back(number: Int) {
   entry = @tries.first_where(other => other.number == number) else return
-  if not @is_touring and not @is_dropping { @shown_row = entry }
+  if not @is_touring and not @is_dropping { show_row(entry) }
   @world.plan = entry.plan
   take_over()
 }
@@ -113,7 +144,7 @@ pub fn bring_back_best() {
 // A cup that has been tried comes back with the drawing that its last try played.
 pub fn choose(chosen: Cup) {
   take_over()
-  @shown_row = none
+  show_row(none)
   @world.start_over(chosen, is_rehearsal: true)
   if @tries.last() is some(entry) { @world.plan = entry.plan }
 }

@@ -4,16 +4,20 @@ import widgets/shortcuts { Command, Listener }
 import ../session
 import ../sound
 
-type Control = drop | watch | listen
+type Control = drop | watch | listen | close
 
 var listener = Listener()
 
 pub fn press_key(event: KeyEvent) {
-  commands = [
+  var commands: List<Command<Control>> = [
     Command { id: Control.drop, label: "Drop the cup", keys: "d" },
     Command { id: Control.watch, label: "Watch", keys: "w" },
     Command { id: Control.listen, label: "Sound", keys: "s" },
   ]
+
+  if session.is_replaying {
+    commands.push(Command { id: Control.close, label: "Close the replay", keys: "escape" })
+  }
 
   control = @listener.press(event, commands) else return
   if event.repeat { return }
@@ -21,6 +25,7 @@ pub fn press_key(event: KeyEvent) {
     :drop => session.drop_cup()
     :watch => session.toggle_tour()
     :listen => sound.toggle()
+    :close => session.close_replay()
   }
 }
 

@@ -11,10 +11,17 @@ fn activity(bench: Bench) -> Text {
 
 pub view Caption() {
   <p class="charge">
-    "Battery " <b class="magnet">"{session.world.attempt.battery.charge.with_commas()}"</b>
+    "Battery " <b class="magnet">"{session.charge.with_commas()}"</b>
   </p>
   <div role="status">
-    if session.world.phase is :ended(verdict) and session.tries.last() is some(entry) {
+    if session.replay is some(open) {
+      <p class="activity">"Replaying try {open.row.number}"</p>
+      if open.is_at_end() {
+        <div class="verdict brief">
+          <h2 class={open.row.verdict.name}>{words.headline(open.row.verdict)}</h2>
+        </div>
+      }
+    } else if session.world.phase is :ended(verdict) and session.tries.last() is some(entry) {
       <div class="verdict">
         <h2 class={verdict.name}>
           {words.headline(verdict)}

@@ -36,7 +36,7 @@ pub view Gridline(y: F64, label: Str) {
 }
 
 pub view Playhead() {
-  live x = x_of(session.world.attempt.ticks())
+  live x = x_of(session.playhead)
 
   <line class="playhead" x1={@x} x2={@x} y1={top} y2={bottom}/>
 }

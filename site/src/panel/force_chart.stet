@@ -36,6 +36,7 @@ pub view ForceChart() {
       <span id="limit">"Breaks over {as_multiple(session.cup.limit)}"</span>
     </figcaption>
     <svg
+      id="force"
       viewBox="0 0 {chart.width} {chart.height}"
       role="img"
       aria-label="The force on the cup over time, in multiples of its weight"
@@ -59,6 +60,7 @@ pub view ForceChart() {
       }
       if session.shown_row is some(entry) {
         <Lines trace={entry.trace}/>
+        if session.is_replaying { <Playhead/> }
       } else if not session.world.attempt.is_rehearsal {
         <Lines trace={session.world.attempt.trace}/>
         <Playhead/>

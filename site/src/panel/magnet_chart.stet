@@ -86,7 +86,7 @@ pub view MagnetChart() {
 }
 
 view Bars(flat_at: Int?) {
-  live playing = session.world.attempt.playing_slot()
+  live playing = session.playhead / ticks_per_slot
 
   for slot, strength in session.drawing.strengths key slot {
     <rect

@@ -19,11 +19,11 @@ pub view Tries() {
   })
 
   live columns = [
-    column("number", "Try", width: 60),
-    column("verdict", "Result", width: 92),
-    column("peak", "Peak", width: 70),
-    column("spent", "Spent", width: 74),
-    data_table.actions_column("Drawing", width: 48),
+    column("number", "Try", width: 54),
+    column("verdict", "Result", width: 84),
+    column("peak", "Peak", width: 60),
+    column("spent", "Spent", width: 62),
+    data_table.actions_column("Replay and drawing", width: 84),
   ]
   live table = data_table.table(
     @rows,
@@ -43,16 +43,32 @@ pub view Tries() {
         </span>
         "peak" => "{words.as_multiple(row.peak)}"
         "spent" => "{row.spent.with_commas()}"
-        else => <button
-          class="ghost icon small"
-          aria-label="Bring back drawing {row.number}"
-          aria-current={session.shown_row?.number == row.number}
-          data-tip="Bring back this drawing"
-          on.click={session.bring_back(row.number)}
-        >
-          <Icon name={icons.undo_2}/>
-        </button>
+        else => <RowButtons number={row.number}/>
       }
     }
   </data_table.Table>
+}
+
+view RowButtons(number: Int) {
+  <div class="row-buttons">
+    if not session.is_touring {
+      <button
+        class="small"
+        aria-label="Replay try {number}"
+        disabled={session.is_dropping}
+        on.click={session.open_replay(number)}
+      >
+        "Replay"
+      </button>
+    }
+    <button
+      class="ghost icon small"
+      aria-label="Bring back drawing {number}"
+      aria-current={session.shown_row?.number == number}
+      data-tip="Bring back this drawing"
+      on.click={session.bring_back(number)}
+    >
+      <Icon name={icons.undo_2}/>
+    </button>
+  </div>
 }
