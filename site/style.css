@@ -14,14 +14,15 @@
 
 body { margin: 0; background: var(--panel); }
 
-/* The scene fills whatever the panel leaves. */
-main { display: grid; grid-template-columns: minmax(0, 1fr) clamp(23rem, 31vw, 34rem); height: 100dvh; }
+/* The scene fills whatever the panel and a replay's strip leave. */
+main { display: grid; grid-template: minmax(0, 1fr) auto / minmax(0, 1fr) clamp(23rem, 31vw, 34rem); height: 100dvh; }
 .stage { position: relative; }
 canvas { position: absolute; inset: 0; width: 100%; height: 100%; touch-action: none; }
 canvas:focus-visible { outline-offset: -4px; }
 .stage .alert { position: absolute; inset: 1rem 1rem auto; }
 
 aside {
+  grid-area: 1 / 2 / 3;
   display: flex;
   flex-direction: column;
   gap: 0.85rem;
@@ -63,6 +64,15 @@ h1 { font-size: 1.35rem; font-weight: 500; color: #f7e6c8; }
 }
 .loose { color: #8f979c; }
 
+/* The readout's columns are as wide as their longest figures, so that nothing moves as it plays. */
+.replay { container-type: inline-size; display: flex; flex-wrap: wrap; justify-content: space-evenly; align-items: center; gap: 0.3rem 1rem; padding: 0.4rem 0.5rem; border-block: 1px solid #5b4126; }
+.replay .row { justify-content: center; gap: 0.3rem; }
+.replay button:not(.icon) { min-width: 1.75rem; padding-inline: min(0.65rem, 2cqi); }
+.replay dl { display: flex; gap: 0.8em; margin: 0; font-size: min(1em, 4cqi); line-height: 1.25; text-align: center; white-space: nowrap; }
+.replay dl div { min-width: 3.2em; }
+.replay dt { font-size: 0.82em; font-weight: 400; color: #b3a39c; }
+.replay dd { margin: 0; font-weight: 600; font-variant-numeric: tabular-nums; }
+
 /* Charts */
 figure { margin: 0; }
 figcaption { display: flex; justify-content: space-between; align-items: baseline; margin: 0 0 0.2rem; font-variant-numeric: tabular-nums; }
@@ -95,7 +105,7 @@ span.height { text-decoration: underline dashed; text-underline-offset: 3px; }
 .shattered { color: var(--harm); }
 .bottomed { color: #c3a6ff; }
 aside > .tries { flex: 0 1 auto; min-height: 7.5rem; max-height: 22rem; --row-background: var(--panel); }
-.tries :is(td, th) { padding: 0.1rem 0.4rem; }
+.tries :is(td, th) { padding: 0.1rem 0.25rem; }
 .tries tr:has([aria-current=true]) { --row-background: #3d2a1a; }
 .tries tr:has([aria-current=true]) td:first-child { box-shadow: inset 3px 0 var(--weight); }
 .tries td:has(.row-buttons) { padding-inline: 0; }
@@ -126,8 +136,8 @@ aside > .tries { flex: 0 1 auto; min-height: 7.5rem; max-height: 22rem; --row-ba
 
 /* On a tall screen the scene stays in sight, and the panel scrolls under it. */
 @media (max-aspect-ratio: 1) {
-  main { grid-template: 50dvh minmax(0, 1fr) / minmax(0, 1fr); }
-  aside { padding: 0.75rem max(0.75rem, 50vw - 17rem); border-left: 0; }
+  main { grid-template: 50dvh auto minmax(0, 1fr) / minmax(0, 1fr); }
+  aside { grid-area: 3 / 1; padding: 0.75rem max(0.75rem, 50vw - 17rem); border-left: 0; }
   hgroup { order: 1; }
   .activity, .charge, .verdict { font-size: 0.75rem; }
   .verdict { top: 2.5rem; padding: 0.3rem 0.8rem; }

@@ -9,6 +9,7 @@ import ./panel/buttons
 import ./panel/caption { Caption }
 import ./panel/legend { Legend }
 import ./panel/panel { Panel }
+import ./panel/replay_bar { ReplayBar }
 import ./physics/iron { Grain }
 import ./physics/rig { Rig }
 import ./physics/solver { tick_seconds }
@@ -106,6 +107,7 @@ view Page() {
       if @has_gpu == false { <p class="alert">"This page needs WebGPU."</p> } else { <Caption/> }
       <Legend/>
     </div>
+    if session.replay is some(open) { <ReplayBar replay={open}/> }
     <Panel/>
   </main>
 }

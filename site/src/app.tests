@@ -1284,3 +1284,96 @@ test "a replay is closed by a drop, a cup, the tour or another row, and by nothi
   expect tab.is_visible("Bring back drawing 1") and not tab.is_visible("Replay try 1")
   expect tab.stored(:local, "records") == saved_with(List.filled(36, 6))
 }
+
+// The time, the force, the magnet, the height, the beads that bear weight and the battery.
+fn readout(tab: BrowserTab) -> Text {
+  (tab.texts(css("#readout dd")) + tab.texts(css(".charge b"))).join(" | ")
+}
+
+// Drops a steady drawing as the first try, and replays it.
+fn replay_steady(tab: BrowserTab, strength: Int, row: Str) {
+  drop_steady(tab, strength)
+  expect finished_row(tab) == row
+  tab.click("Replay try 1")
+}
+
+test "a replay's controls play, pause, step and slow it, and the readout follows" {
+  set_time_limit(30m)
+  tab = open_world()
+  replay_steady(tab, 20, "Shattered, 2.66×, 2,640")
+  expect readout(tab) == "0.00 s | 1.00× | 0 | 24.0 beads | 0 | 4,000"
+  wait_for_verdict(tab)
+  for _ in 0..2 {
+    expect readout(tab) == "2.20 s | 2.66× | 20 | 15.9 beads | 294 | 1,360"
+    expect tab.is_visible("Play") and tab.texts(css(".verdict")) == ["Shattered"]
+    tab.click("One tick forward")
+  }
+
+  tab.click("One tick back")
+  expect readout(tab).starts_with("2.18 s | 2.53× | 20 | 16.0 beads | ")
+  expect captions(tab) == ["1,380", "Replaying try 1"]
+
+  tab.click("Go to the peak")
+  tab.click("Quarter speed")
+  expect tab.attribute("Quarter speed", "aria-pressed") == "true"
+  tab.click("Play")
+  tab.click("One tick back")
+  expect moment_shown(tab) == 0 and tab.is_visible("Play")
+
+  // At 15 frames a second the page's clock loses a little, since it limits the gap between them.
+  tab.set_frame_rate(20)
+  tab.key_down("p")
+  tab.key_repeat("p")
+  tab.key_up("p")
+  wait(4s)
+  tab.click("Pause")
+  paused_at = moment_shown(tab)
+  expect 59 <= paused_at <= 61
+  wait(1s)
+  expect moment_shown(tab) == paused_at
+
+  tab.click("Replay try 1")
+  expect tab.attribute("Full speed", "aria-pressed") == "true" and tab.is_visible("Pause")
+  tab.click("Close")
+  expect captions(tab) == ["4,000", "Mixing the beads"] and not tab.is_visible("Pause")
+}
+
+test "a replay's Peak goes to the first of two equal moments" {
+  set_time_limit(30m)
+  tab = open_world()
+  replay_steady(tab, 12, "Caught, 2.56×, 4,000")
+  tab.click("Go to the peak")
+  wait(200ms)
+  expect moment_shown(tab) == 159 and readout(tab).starts_with("2.65 s | 2.56× | 12 | 13.6 beads")
+  expect captions(tab)[0] == "2,092"
+  tab.click("One tick forward")
+  expect readout(tab).starts_with("2.67 s | 2.56× | ")
+}
+
+test "a replay's controls and readout are in sight in any window, and cover nothing" {
+  set_time_limit(30m)
+  tab = open_world()
+  tab.resize(1280, 720)
+  tab.store(:local, "records", saved_with(List.filled(36, 6)))
+  set_bars(tab, 1, 36, 3)
+  tab.click("Best: 2,160")
+  replay_steady(tab, 20, "Shattered, 2.66×, 2,640")
+  tab.click("Go to the peak")
+  tab.scroll_by(css("aside"), 0.0, -2000.0)
+  boxes = tab.bounding_boxes(css("figure, .actions, #undropped, tr:has([aria-current=true])"))
+  expect boxes.size == 5 and boxes.all(box => is_in_window(box, 1280, 720))
+
+  // The charts are inside the panel, which cuts them off where they scroll out of it.
+  for (width, height) in [
+    (1280, 720), (1920, 1080), (844, 375), (667, 375), (390, 800), (360, 568),
+  ] {
+    expect_key_in_sight(tab, width, height)
+    others = tab.bounding_boxes(css("canvas, aside"))
+    parts = tab.bounding_boxes(css(".replay button, #readout div"))
+    expect parts.size == 12 and parts.all(box => is_in_window(box, width, height))
+    expect not parts.any(box => others.any(other => other.overlaps(box)))
+    expect not tab.bounding_box(css(".verdict")).overlaps(bath_box(tab))
+    (table, buttons) = (tab.bounding_box(css(".tries")), tab.bounding_box(css(".row-buttons")))
+    expect buttons.x + buttons.width <= table.x + table.width
+  }
+}

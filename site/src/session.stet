@@ -46,6 +46,7 @@ pub live drawing = @world.plan
 pub live other_draft = @unplayed.other_than(@drawing)
 pub live playhead = @replay?.moment else @world.attempt.ticks()
 pub live charge = @replay?.charge() else @world.attempt.battery.charge
+pub live readout = @replay?.readout()
 pub live tries = (@touring?.log else @log).entries.filter(entry => entry.cup == @cup)
 
 pub fn step(pointer: Vec?) {
@@ -123,6 +124,20 @@ pub fn open_replay(number: Int) {
 }
 
 pub fn close_replay() { @replay = none }
+
+pub fn play_or_pause() {
+  if edit @replay is some(open) { open.play_or_pause() }
+}
+
+pub fn set_slow(is_slow: Bool) {
+  if edit @replay is some(open) { open.set_slow(is_slow) }
+}
+
+pub fn go_to(moment: Int) {
+  if edit @replay is some(open) { open.go_to(moment) }
+}
+
+pub fn go_by(ticks: Int) { go_to(@playhead + ticks) }
 
 pub fn bring_back(number: Int) {
   entry = @tries.first_where(other => other.number == number) else return

@@ -16,8 +16,8 @@ pub const release_tick = 30
 // In a rehearsal, the magnet follows the drawing but the hoist never lets go.
 // `plan` has each bar as it was when the playhead entered it, and those ahead as they last stood.
 // A try is the player's if they dropped the cup, and not the tour. It's stirred if the rod has
-// been in the oil at any of its ticks. `stills` has each moment so far of a try of the player's: the
-// playhead setting off, and the end of each tick. It's empty for any other.
+// been in the oil at any of its ticks. `stills` has each moment so far of a try of the player's:
+// the playhead setting off, and the end of each tick. It's empty for any other.
 pub type Attempt {
   pub readonly cup: Cup,
   pub readonly is_rehearsal: Bool,

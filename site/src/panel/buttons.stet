@@ -4,7 +4,7 @@ import widgets/shortcuts { Command, Listener }
 import ../session
 import ../sound
 
-type Control = drop | watch | listen | close
+type Control = drop | watch | listen | play | close
 
 var listener = Listener()
 
@@ -16,6 +16,7 @@ pub fn press_key(event: KeyEvent) {
   ]
 
   if session.is_replaying {
+    commands.push(Command { id: Control.play, label: "Play or pause the replay", keys: "p" })
     commands.push(Command { id: Control.close, label: "Close the replay", keys: "escape" })
   }
 
@@ -25,6 +26,7 @@ pub fn press_key(event: KeyEvent) {
     :drop => session.drop_cup()
     :watch => session.toggle_tour()
     :listen => sound.toggle()
+    :play => session.play_or_pause()
     :close => session.close_replay()
   }
 }

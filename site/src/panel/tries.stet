@@ -19,11 +19,11 @@ pub view Tries() {
   })
 
   live columns = [
-    column("number", "Try", width: 54),
-    column("verdict", "Result", width: 84),
-    column("peak", "Peak", width: 60),
-    column("spent", "Spent", width: 62),
-    data_table.actions_column("Replay and drawing", width: 84),
+    column("number", "Try", width: 52),
+    column("verdict", "Result", width: 76),
+    column("peak", "Peak", width: 62),
+    column("spent", "Spent", width: 67),
+    data_table.actions_column("Replay and drawing", width: 80),
   ]
   live table = data_table.table(
     @rows,

@@ -1,15 +1,29 @@
 // How figures and verdicts are put to the player.
 import ../game/cups { Cup }
 import ../game/logbook { Entry }
+import ../game/replay { Readout }
 import ../rules/bath
 import ../rules/plan { ticks_per_second }
 import ../rules/trace { Verdict }
 
-pub fn as_seconds(tick: Int) -> Text { "{(F64(tick) / F64(ticks_per_second)).to_fixed(1)} s" }
+pub fn as_seconds(tick: Int, places: Int = 1) -> Text {
+  "{(F64(tick) / F64(ticks_per_second)).to_fixed(places)} s"
+}
 
 pub fn as_multiple(force: Int) -> Text { "{(F64(force) / 100.0).to_fixed(2)}×" }
 
 pub fn as_stars(count: Int) -> Text { "★".repeat(count) + "☆".repeat(3 - count) }
+
+// Each figure of a replay's readout, after its label.
+pub fn figures(readout: Readout) -> List<(Text, Text)> {
+  [
+    ("Time", as_seconds(readout.moment, places: 2)),
+    ("Force", as_multiple(readout.force)),
+    ("Magnet", "{readout.strength}"),
+    ("Above the stops", "{readout.height / 10}.{readout.height % 10} beads"),
+    ("Bearing weight", "{readout.bearing}"),
+  ]
+}
 
 pub table brief(cup: Cup) -> Str {
   :canteen  => "A sturdy cup, and charge to spare."

@@ -7,7 +7,14 @@ import ../physics/rig { in_diameters }
 import ./beads { Look }
 import ./weights { ballast_fall }
 
-pub data Sight { cup: Cup, looks: List<Look>, platform: F64, rod: Vec?, felt: F64, ballast_fall: F32? }
+pub data Sight {
+  cup: Cup,
+  looks: List<Look>,
+  platform: F64,
+  rod: Vec?,
+  felt: F64,
+  ballast_fall: F32?,
+}
 
 pub fn of_bench(bench: Bench) -> Sight {
   fall = ballast_fall(bench.attempt.ticks(), bench.attempt.trace.verdict() is not none)

@@ -12,8 +12,8 @@ fn pair(origin: Vec2, reach: F32, mass: F64) -> List<Weight> {
   [-reach, reach].map(x => Weight { foot: origin + vec2(x, 1.5), radius: F32(mass.sqrt() / 18.0) })
 }
 
-// How far the ballast has still to fall, this many ticks into a try. It's called off if the try ends
-// before it lands.
+// How far the ballast has still to fall, this many ticks into a try. It's called off if the try
+// ends before it lands.
 pub fn ballast_fall(ticks: Size, has_ended: Bool) -> F32? {
   ticks_to_fall = max(ballast_tick - ticks, 0)
   if ticks_to_fall == 0 or not has_ended { F32(ticks_to_fall) * 0.9 } else { none }
@@ -21,7 +21,9 @@ pub fn ballast_fall(ticks: Size, has_ended: Bool) -> F32? {
 
 pub fn draw(edit pass: RenderPass, cup: Cup, fall: F32?, origin: Vec2) {
   var weights = pair(origin, 15.5, cup.mass - bare_mass)
-  if fall is some(height) { weights += pair(origin + vec2(0, height), 22.5, cup.ballast()) }
+  if fall is some(height) {
+    weights += pair(origin + vec2(0, height), 22.5, cup.ballast())
+  }
 
   pass.draw_quads(
     gpu.Buffer.of(weights),
