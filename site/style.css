@@ -85,6 +85,7 @@ figure text { font-size: 10.5px; fill: #b3a39c; }
 .milestone { stroke: #ffffff40; stroke-dasharray: 2 3; }
 .playhead { stroke: #fff9; }
 #drawing { cursor: crosshair; touch-action: none; }
+#force[role=slider] { cursor: ew-resize; touch-action: none; }
 .bar { fill: var(--magnet); opacity: 0.75; }
 .bar.playing { opacity: 1; fill: #c9eeff; }
 .bar.unpaid { fill: var(--harm); opacity: 0.35; }

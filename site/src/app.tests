@@ -1377,3 +1377,160 @@ test "a replay's controls and readout are in sight in any window, and cover noth
     expect buttons.x + buttons.width <= table.x + table.width
   }
 }
+
+// ## Choosing a replay's moment on the force chart
+
+fn press_chart_at(tab: BrowserTab, moment: F64) {
+  tab.point_at(css("#force"), 30.0 + moment, 80.0)
+  tab.pointer_down()
+  tab.pointer_up()
+}
+
+test "the force chart goes to the nearest moment, by the mouse or by keys" {
+  set_time_limit(30m)
+  tab = open_world()
+  replay_steady(tab, 20, "Shattered, 2.66×, 2,640")
+  expect tab.is_focused(css("#force"))
+  press_chart_at(tab, 119.7)
+  wait(200ms)
+  expect readout(tab) == "2.00 s | 0.54× | 20 | 17.3 beads | 157 | 1,600"
+  expect tab.attribute(css("#force[role=slider]"), "aria-valuetext")
+    == "Time 2.00 s, Force 0.54×, Magnet 20, Above the stops 17.3 beads, Bearing weight 157"
+  press_chart_at(tab, 300.0)
+  expect moment_shown(tab) == 132
+
+  tab.pointer_down()
+  for moment in [100, 20, 21, 90] {
+    tab.point_at(css("#force"), 30.3 + F64(moment), 80.0)
+    expect moment_shown(tab) == moment
+  }
+
+  tab.pointer_up()
+  tab.point_at(css("#force"), 50.0, 80.0)
+  tab.press("p")
+  for (key, moment) in [("left", 89), ("end", 132), ("right", 132), ("home", 0), ("right", 1)] {
+    tab.press(key)
+    expect moment_shown(tab) == moment and tab.is_visible("Play")
+  }
+
+  // With no replay it's only a picture.
+  tab.press("escape")
+  press_chart_at(tab, 60.0)
+  expect not is_replaying(tab) and tab.count(css("#force[role=img]:not([tabindex])")) == 1
+  tab.press("d")
+  expect tab.is_disabled("Replay try 1")
+}
+
+test "a finger drags a replay both ways, and the force chart follows only the latest" {
+  set_time_limit(30m)
+  tab = open_world(has_touch_screen: true)
+  replay_steady(tab, 20, "Shattered, 2.66×, 2,640")
+  tab.finger_down(css("#force"), 70.0, 80.0)
+  for moment in [110, 10] {
+    tab.finger_move(css("#force"), 30.0 + F64(moment), 30.0)
+    expect moment_shown(tab) == moment and tab.is_visible("Play")
+  }
+
+  tab.finger_down(css("#force"), 130.0, 80.0, finger: 2)
+  tab.finger_move(css("#force"), 60.0, 80.0)
+  tab.finger_up()
+  expect moment_shown(tab) == 100
+  tab.finger_move(css("#force"), 150.0, 80.0, finger: 2)
+  expect moment_shown(tab) == 120
+}
+
+// The beads at this moment of a steady try, run outside the page.
+fn looks_at(moment: Int, strength: Int) -> List<beads.Look> {
+  var twin = Bench(:canteen, Plan.steady(strength))
+  for _ in 0..moment { twin.step() }
+  beads.looks(twin.rig)
+}
+
+test "the force chart's moment has every bead where it was, and gold only if it bore weight" {
+  set_time_limit(30m)
+  tab = open_world()
+  replay_steady(tab, 8, "Caught, 1.76×, 2,880")
+
+  // Columns are sparking when it jumps back, but only the stops may hide a bead afterward.
+  press_chart_at(tab, 170.0)
+  tab.press("p")
+  wait(500ms)
+  press_chart_at(tab, 180.0)
+  look_after(tab, 0s)
+  unclear = looks_at(180, 8).filter(look => {
+    color = seen_at(tab, look.at.x, look.at.y)
+    not (if look.is_bearing { is_gold(color) } else { is_blue(color) })
+  })
+
+  // That includes the pixel at a stop's edge, where the two colors blend.
+  expect unclear.all(look => (look.at.x - 28).abs() > 27.15 and 12.4 < look.at.y < 14)
+}
+
+test "the force chart finds the late weights on the platform only after they've landed" {
+  set_time_limit(30m)
+  tab = open_world()
+  choose_cup(tab, "Imperial")
+  drop_steady(tab, 8)
+  expect finished_row(tab) == "Caught, 1.76×, 2,800"
+  choose_cup(tab, "Canteen")
+  _ = traced_drop(tab, 20)
+  choose_cup(tab, "Imperial")
+  tab.click("Replay try 1")
+  tab.press("end")
+  look_after(tab, 0s)
+  expect readout(tab).starts_with("6.00 s | 0.61× | 0 | 1.2 beads | ") and captions(tab)[0] == "0"
+  expect [5, 50].all(x => is_gold(seen_at(tab, F32(x), 18.7)))
+
+  press_chart_at(tab, 180.0)
+  look_after(tab, 0s)
+  expect readout(tab).starts_with("3.00 s | 1.58× | 8 | 10.4 beads | ")
+  expect captions(tab)[0] == "1,360"
+  expect not [5, 50].any(x => is_gold(seen_at(tab, F32(x), 27.9)))
+  expect [12, 43].all(x => is_gold(seen_at(tab, F32(x), 27.4)))
+}
+
+test "the force chart finds the rod where it was, and a replay can't be stirred" {
+  set_time_limit(30m)
+  tab = open_world()
+  drop_steady(tab, 7)
+  play_into_bar(tab, 15)
+  came = playhead(tab) + 1
+  for x in [15, 40] {
+    (left, top) = on_canvas(tab, vec2(F32(x), 12))
+    tab.point_at(css("canvas"), left, top)
+    if x == 15 { tab.pointer_down() }
+    wait(if x == 15 { 300ms } else { 700ms })
+  }
+
+  tab.pointer_up()
+  went = playhead(tab)
+  row = finished_row(tab)
+  forces = (lines_shown(tab)[0] else "").split(' ').list()
+  tab.click("Replay try 1")
+  for (moment, x, is_there) in [(came - 1, 15, false), (came, 15, true), (went, 40, true)] {
+    press_chart_at(tab, F64(moment))
+    look_after(tab, 0s)
+    expect is_rod_at(tab, F32(x), 12) == is_there
+    force = tab.texts(css("#readout dd"))[1].replace("×", "").to_float() else panic("no force")
+    expect forces[moment - 1] == "{30 + moment},{(138.0 - 40.0 * force).to_fixed(1)}"
+  }
+
+  tab.press("right")
+  (left, top) = on_canvas(tab, vec2(40, 12))
+  tab.point_at(css("canvas"), left, top)
+  tab.pointer_down()
+  look_after(tab, 200ms)
+  expect not is_rod_at(tab, 40, 12) and moment_shown(tab) == went + 1
+  tab.pointer_up()
+
+  press_chart_at(tab, F64(forces.size - 5))
+  tab.press("p")
+  expect finished_row(tab) == row and row.contains("stirred") and marked_rows(tab) == ["1"]
+  expect tab.count(css(".row-buttons")) == 1 and tab.stored(:local, "records") is none
+}
+
+// A bead can pass for glass at one point, but not all round it.
+fn is_rod_at(tab: BrowserTab, x: F32, y: F32) -> Bool {
+  offsets: List<F32> = [-0.8, -0.3, 0.3, 0.8]
+  offsets.all(offset => is_glass(seen_at(tab, x + offset, y)))
+}

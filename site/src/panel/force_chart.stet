@@ -1,5 +1,5 @@
 // The force on the cup in the latest try, or in one that's been brought back, over the fading
-// traces of the last few.
+// traces of the last few. During a replay, it's also the slider that chooses the moment.
 import ../rules/bath
 import ../rules/plan { tick_count }
 import ../rules/trace { Sample, Trace }
@@ -26,9 +26,23 @@ fn points(samples: [Sample], y_of: fn(Sample) -> F64) -> Text {
     .join(" ")
 }
 
+fn moment_under(event: PointerEvent) -> Int {
+  scale = F64(chart.width) / max(event.width, 1.0)
+  (event.x * scale - F64(chart.left)).round().to_int_clamped()
+}
+
 pub view ForceChart() {
+  // The latest pointer to press on the chart moves the playhead, until it's lifted.
+  var holder: Int? = none
+  live last_moment = session.replay?.last_moment()
   live limit_y = y_of_force(session.cup.limit)
   live recent = session.tries[max(session.tries.size - faded_traces, 0)..].list()
+
+  fn press(event: PointerEvent) {
+    if event.button != 0 or not session.is_replaying { return }
+    @holder = event.id
+    session.go_to(moment_under(event))
+  }
 
   <figure>
     <figcaption>
@@ -38,8 +52,20 @@ pub view ForceChart() {
     <svg
       id="force"
       viewBox="0 0 {chart.width} {chart.height}"
-      role="img"
+      tabindex={if session.is_replaying { some(0) } else { none }}
+      role={if session.is_replaying { "slider" } else { "img" }}
       aria-label="The force on the cup over time, in multiples of its weight"
+      aria-valuemax={@last_moment}
+      aria-valuenow={session.readout?.moment}
+      aria-valuetext={session.readout.map(words.spoken)}
+      on.pointerdown={press(event)}
+      on.pointermove={if @holder == event.id { session.go_to(moment_under(event)) }}
+      on.pointerup={if @holder == event.id { @holder = none }}
+      on.pointercancel={if @holder == event.id { @holder = none }}
+      on.keydown.left.prevent={session.go_by(-1)}
+      on.keydown.right.prevent={session.go_by(1)}
+      on.keydown.home.prevent={session.go_to(0)}
+      on.keydown.end.prevent={session.go_to(tick_count)}
     >
       <Timeline/>
       <rect

@@ -56,7 +56,10 @@ view RowButtons(number: Int) {
         class="small"
         aria-label="Replay try {number}"
         disabled={session.is_dropping}
-        on.click={session.open_replay(number)}
+        on.click={
+          session.open_replay(number)
+          Window.focus("force")
+        }
       >
         "Replay"
       </button>

@@ -25,6 +25,10 @@ pub fn figures(readout: Readout) -> List<(Text, Text)> {
   ]
 }
 
+pub fn spoken(readout: Readout) -> Text {
+  figures(readout).map(((label, figure)) => "{label} {figure}").join(", ")
+}
+
 pub table brief(cup: Cup) -> Str {
   :canteen  => "A sturdy cup, and charge to spare."
   :willow   => "A long fall. Don't spend the battery on thin air."
