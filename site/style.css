@@ -89,6 +89,7 @@ figure text { font-size: 10.5px; fill: #b3a39c; }
 .bar { fill: var(--magnet); opacity: 0.75; }
 .bar.playing { opacity: 1; fill: #c9eeff; }
 .bar.unpaid { fill: var(--harm); opacity: 0.35; }
+.outline { fill: none; stroke: var(--weight); }
 .cursor { fill: none; }
 :focus-visible .cursor { fill: #fff3; }
 

@@ -1534,3 +1534,60 @@ fn is_rod_at(tab: BrowserTab, x: F32, y: F32) -> Bool {
   offsets: List<F32> = [-0.8, -0.3, 0.3, 0.8]
   offsets.all(offset => is_glass(seen_at(tab, x + offset, y)))
 }
+
+// ## Drawing during a replay
+
+// Each outlined bar's number and strength.
+fn outlines(tab: BrowserTab) -> List<(Int, Int)> {
+  List.filled_by(36, slot => slot).filter_map(slot => {
+    outline = ".outline[x='{31 + slot * 10}']"
+    if tab.count(css(outline)) == 0 { return none }
+    some((slot + 1, (138 - number_in(tab, outline, "y")) / 6))
+  })
+}
+
+test "drawing during a replay outlines the row's bars, and changes neither it nor the next try" {
+  set_time_limit(30m)
+  tab = open_world()
+  replay_steady(tab, 7, "Caught, 1.81×, 2,520")
+  saved = tab.stored(:local, "records")
+  press_chart_at(tab, 180.0)
+  expect outlines(tab) == []
+  set_bars(tab, 1, 36, 6)
+  wait(200ms)
+  expect readout(tab) == "3.00 s | 1.39× | 7 | 9.7 beads | 224 | 2,740"
+  expect outlines(tab) == List.filled_by(36, slot => (slot + 1, 7))
+  tab.press_in(css("#force"), "end")
+  expect saved is not none and tab.stored(:local, "records") == saved
+
+  tab.press("d")
+  expect not is_replaying(tab) and outlines(tab) == [] and tab.is_disabled("Replay try 1")
+  play_into_bar(tab, 35)
+  expect tab.is_disabled("Replay try 1")
+  expect finished_row(tab) == "Caught, 1.80×, 2,160" and tab.is_enabled("Replay try 1")
+}
+
+test "a try that was redrawn is replayed as it was played, and outlines the bars that differ" {
+  set_time_limit(30m)
+  tab = open_world()
+  drop_steady(tab, 8)
+  play_into_bar(tab, 20)
+  set_bars(tab, 1, 36, 5)
+  expect finished_row(tab) == "Caught, 1.76×, 2,400"
+  tab.click("Replay try 1")
+  for (moment, strength) in [(200.0, "8"), (201.0, "5")] {
+    press_chart_at(tab, moment)
+    expect tab.texts(css("#readout dd"))[2] == strength
+  }
+
+  tab.press("end")
+  expect captions(tab) == ["1,600", "Replaying try 1", "Caught"]
+  expect bars_shown(tab) == List.filled(36, 5)
+  expect outlines(tab) == List.filled_by(20, slot => (slot + 1, 8))
+
+  tab.press("escape")
+  expect captions(tab)[1] == "Mixing the beads" and outlines(tab) == []
+  play_into_bar(tab, 2)
+  expect captions(tab) == [(4000 - 5 * playhead(tab)).with_commas(), "Rehearsing your drawing"]
+  expect marked_rows(tab) == ["1"]
+}

@@ -80,6 +80,7 @@ pub view MagnetChart() {
         height={chart.bottom - chart.top}
       />
       <Bars flat_at={@flat_at}/>
+      <Outlines/>
       <Playhead/>
     </svg>
   </figure>
@@ -89,15 +90,34 @@ view Bars(flat_at: Int?) {
   live playing = session.playhead / ticks_per_slot
 
   for slot, strength in session.drawing.strengths key slot {
-    <rect
+    <Bar
       class="bar"
       class.playing={slot == @playing}
       class.unpaid={flat_at is some(tick) and slot >= tick / ticks_per_slot}
-      x={x_of(slot * ticks_per_slot) + 1}
-      y={y_of(strength)}
-      width={ticks_per_slot - 2}
-      height={strength * notch + 1}
-      rx="1.5"
+      slot={slot}
+      strength={strength}
     />
   }
+}
+
+// The bars of the row that's being replayed, wherever the player's differ.
+view Outlines() {
+  live played = session.replay?.row.plan
+
+  plan = @played else return
+  for slot, strength in plan.strengths key slot {
+    if strength == session.drawing.strengths[slot] { continue }
+    <Bar class="outline" slot={slot} strength={strength}/>
+  }
+}
+
+view Bar(slot: Int, strength: Int, ...rect) {
+  <rect
+    x={x_of(slot * ticks_per_slot) + 1}
+    y={y_of(strength)}
+    width={ticks_per_slot - 2}
+    height={strength * notch + 1}
+    rx="1.5"
+    ...
+  />
 }
