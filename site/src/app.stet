@@ -5,6 +5,7 @@ import graphics
 import site
 import ./game/attempt { Attempt }
 import ./game/bench { Bench }
+import ./game/logbook { Logbook }
 import ./panel/buttons
 import ./panel/caption { Caption }
 import ./panel/legend { Legend }
@@ -24,6 +25,12 @@ const config = site.Config { wasm: ["site/src/physics/solver"] }
 // No handler or task can get around the bench, which pays for the magnet.
 claim never uses Rig.step except [Bench.step]
 claim never uses Grain.magnetize except [solver.after_tick]
+
+// Nothing but a tick of the bench moves a try on, or adds a row, and a replay has no such ticks.
+claim never uses Bench.step except [session.step_bench]
+claim never uses Logbook.add except [session.step_bench]
+claim never uses session.save_catch except [session.step_bench]
+claim never uses session.step_bench except [session.step]
 
 // No beads are drawn but those of the scene.
 claim never uses beads.draw except [Scene.draw]

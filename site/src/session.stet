@@ -54,6 +54,8 @@ pub fn step(pointer: Vec?) {
 }
 
 fn step_bench(pointer: Vec?) {
+  proved require @replay is none
+
   @world.step(pointer)
   if @world.fresh_verdict() is not none { note(@world.attempt) }
   if @world.attempt.is_rehearsal and edit @touring is some(shown) {

@@ -43,6 +43,13 @@ pub type Attempt {
   // Nothing before the playhead sets off counts as stirring, and no stirring is forgotten.
   claim not (@is_stirred and @trace.samples.is_empty())
   claim every method { @is_stirred or not old @is_stirred }
+  claim @stills.is_empty() or (@is_players and are_stills_of(@stills, @trace.samples))
+
+// There's a still for each moment, with the platform where the trace has it.
+pub spec fn are_stills_of(stills: [Frozen<Still>], samples: [Sample]) -> Bool {
+  stills.size == samples.size + 1
+    and every tick, sample in samples { stills[tick + 1].platform == sample.platform }
+}
 
 pub fn Attempt.new(cup: Cup, is_rehearsal: Bool = false) -> Attempt {
   claim result.cup == cup and result.is_rehearsal == is_rehearsal and not result.is_players
@@ -64,6 +71,7 @@ pub fn Attempt.playing_slot(self) -> Size { @ticks() / ticks_per_slot }
 
 pub fn Attempt.set_off(edit self, rig: Rig, rod: Vec?) {
   require @trace.samples.is_empty()
+  claim if @is_players { @stills.size == 1 and @stills[0].shows(rig, rod) }
 
   if @is_players { @stills = [Frozen.of(Still(rig, rod))] }
 }
@@ -99,6 +107,13 @@ pub fn Attempt.step(edit self, edit rig: Rig, drawing: Plan, rod: Vec? = none) {
   claim @trace.samples.last() is some(sample)
     and @trace.samples == old @trace.samples + [sample]
     and is_reading_of(sample, rig)
+
+  // A try that keeps stills gains one of this tick's end, and the others stay as they were.
+  claim if not (old @stills).is_empty() {
+    @stills.last() is some(taken)
+      and identical(@stills, old @stills + [taken])
+      and taken.shows(rig, rod)
+  }
 
   // The cup is let go after half a second, with its own mass, but never in a rehearsal.
   claim before Rig.step(_, drive) {

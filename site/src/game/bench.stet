@@ -34,6 +34,8 @@ pub type Bench {
     :running => @attempt.trace.verdict() is none
     :ended(verdict) => @attempt.trace.verdict() == some(verdict) and not @attempt.is_rehearsal
   }
+  // Every try of the player's can be replayed.
+  claim if @attempt.is_players and @phase is :running | :ended(_) { not @attempt.stills.is_empty() }
 
 pub fn Bench.new(cup: Cup, take plan: Plan, is_rehearsal: Bool = false) -> Bench {
   Bench { plan, rig: Rig(start_height(cup)), attempt: Attempt(cup, is_rehearsal) }
@@ -43,14 +45,16 @@ pub fn Bench.cup(self) -> Cup { @attempt.cup }
 
 // Gives up whatever is going on, and gets ready for the tour's drop or a rehearsal with this cup.
 pub fn Bench.start_over(edit self, cup: Cup, is_rehearsal: Bool = false) {
-  claim @attempt == Attempt(cup, is_rehearsal) and @phase == :mixing and @plan == old @plan
+  claim identical(@attempt, Attempt(cup, is_rehearsal)) and @phase == :mixing and @plan == old @plan
 
   (@attempt, @phase, @phase_ticks) = (Attempt(cup, is_rehearsal), :mixing, 0)
 }
 
 // The same, for a drop that the player has asked for.
 pub fn Bench.drop_for_player(edit self) {
-  claim @attempt == Attempt.by_player(old @cup()) and @phase == :mixing and @plan == old @plan
+  claim identical(@attempt, Attempt.by_player(old @cup()))
+    and @phase == :mixing
+    and @plan == old @plan
 
   (@attempt, @phase, @phase_ticks) = (Attempt.by_player(@cup()), :mixing, 0)
 }
@@ -110,7 +114,14 @@ pub fn Bench.step(edit self, pointer: Vec? = none) {
     @attempt.is_stirred == (old @attempt.is_stirred or pointer is not none)
   }
 
-  claim if old @phase is :ended(_) and @phase is :ended(_) { @attempt == old @attempt }
+  claim if old @phase is :ended(_) and @phase is :ended(_) { identical(@attempt, old @attempt) }
+
+  // At each moment of a try of the player's, it keeps a still of the bench as that's then drawn.
+  claim if @attempt.is_players and (@phase is :running or @fresh_verdict() is not none) {
+    @attempt.stills[@attempt.ticks()].shows(@rig, @rod) and every moment in 0..@attempt.ticks() {
+      identical(@attempt.stills[moment], (old @attempt).stills[moment])
+    }
+  }
 
   claim before Rig.settle(_, _) { old @phase is :settling }
   claim never uses Rig.new

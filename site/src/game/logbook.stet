@@ -1,7 +1,7 @@
 // The tries that have been made so far.
 import ../rules/plan { Plan }
 import ../rules/trace { Trace, Verdict, is_played_from }
-import ./attempt { Attempt }
+import ./attempt { Attempt, are_stills_of }
 import ./cups { Cup }
 import ./still { Still }
 
@@ -22,6 +22,8 @@ pub type Entry {
   claim @spent == @trace.samples.sum(sample => Int(sample.strength))
   // The verdict is the trace's, by this cup's own limit.
   claim @trace.verdict() == some(@verdict) and @trace.limit == @cup.limit
+  // A row of the tour's has no stills.
+  claim @stills.is_empty() or are_stills_of(@stills, @trace.samples)
 
 // The oldest entry comes first.
 pub type Logbook { pub readonly entries: List<Entry> = [] }
@@ -39,9 +41,10 @@ pub fn Logbook.add(edit self, attempt: Attempt) {
     and entry.plan == attempt.plan
     and entry.trace == attempt.trace
     and entry.is_stirred == attempt.is_stirred
+    and identical(entry.stills, attempt.stills)
 
   // The other rows stay as they were, except that a full logbook forgets its oldest.
-  claim @entries[..@entries.size - 1] == (old @entries)[max(old @entries.size - 59, 0)..]
+  claim identical(@entries[..@entries.size - 1], (old @entries)[max(old @entries.size - 59, 0)..])
 
   verdict = attempt.trace.verdict() else panic("the try hasn't ended")
   number = (@entries.last()?.number else 0) + 1

@@ -3,6 +3,7 @@
 import ../rules/bath { diameter, stop_height }
 import ../rules/battery { Strength }
 import ../rules/columns { find_bearing }
+import ./attempt { Attempt }
 import ./logbook { Entry }
 import ./still { Still }
 
@@ -22,9 +23,20 @@ pub type Replay {
   pub readonly is_slow: Bool = false,
   ticks_shown: Size = 0,
 }
+  // It's always at one of its row's moments, and pauses at the last.
+  claim @row.stills.size == @row.trace.samples.size + 1 and @moment <= @row.trace.samples.size
+  claim not (@is_playing and @moment == @row.trace.samples.size)
+  // No control changes what there is to see.
+  claim every method { identical(@row, old @row) }
 
 // It's none for a row of the tour's, which keeps no stills.
 pub fn Replay.of(take row: Entry) -> Replay? {
+  claim match result {
+    some(opened) =>
+      identical(opened.row, row) and opened.moment == 0 and opened.is_playing and not opened.is_slow
+    none => row.stills.is_empty()
+  }
+
   if row.stills.is_empty() { none } else { Replay { row } }
 }
 
@@ -50,11 +62,16 @@ pub fn Replay.set_slow(edit self, is_slow: Bool) { @is_slow = is_slow }
 
 // Pauses at this moment, or at the nearest that the try has.
 pub fn Replay.go_to(edit self, moment: Int) {
+  claim not @is_playing and @moment == max(0, min(moment, @row.trace.samples.size))
+
   (@moment, @is_playing, @ticks_shown) = (moment.clamp(0, @last_moment()), false, 0)
 }
 
 // The first moment that has the row's peak force.
 pub fn Replay.peak_moment(self) -> Size {
+  claim result <= @last_moment() and @force_at(result) == @row.trace.peak()
+  claim every earlier in 0..result { @force_at(earlier) != @row.trace.peak() }
+
   peak = @row.trace.peak()
   for moment in 0..=@last_moment() {
     if @force_at(moment) == peak { return moment }
@@ -72,7 +89,11 @@ pub fn Replay.strength_at(self, moment: Size) -> Strength {
   if moment == 0 { 0 } else { @row.trace.samples[moment - 1].strength }
 }
 
-pub fn Replay.still(self) -> read Still { @row.stills[@moment].value }
+pub fn Replay.still(self) -> read Still {
+  claim identical(result, @row.stills[@moment].value)
+
+  @row.stills[@moment].value
+}
 
 // What's left in the battery.
 pub fn Replay.charge(self) -> Int {
@@ -80,6 +101,18 @@ pub fn Replay.charge(self) -> Int {
 }
 
 pub fn Replay.readout(self) -> Readout {
+  // After moment 0, it has the figures of the tick that has just ended. The stops are at 140,000,
+  // and a tenth of a bead is 1,000.
+  claim result.moment == @moment
+  claim if @moment == 0 {
+    result.force == 100 and result.strength == 0
+  } else {
+    sample = @row.trace.samples[@moment - 1]
+    result.force == sample.force
+      and result.strength == sample.strength
+      and (140_000 + 1000 * result.height - sample.platform).abs() <= 500
+  }
+
   tenth = diameter / 10
   Readout {
     moment: @moment,
@@ -88,4 +121,11 @@ pub fn Replay.readout(self) -> Readout {
     height: (@still().platform - stop_height + tenth / 2) / tenth,
     bearing: find_bearing(@still().bath()).count(bears => bears),
   }
+}
+
+// `attempt` is the row's try as it stood at the replay's moment.
+pub proof fn the_battery_is_what_the_try_had_left(replay: Replay, attempt: Attempt) {
+  require attempt.cup == replay.row.cup
+  require attempt.trace.samples == replay.row.trace.samples[..replay.moment]
+  claim replay.charge() == attempt.battery.charge
 }

@@ -2,7 +2,7 @@
 // replay runs no physics, and can go to any of them at once.
 import ../physics/iron { Vec }
 import ../physics/rig { Motion, Rig }
-import ../rules/bath { Bath, Height, bead_count }
+import ../rules/bath { Bath, BeadId, Height, bead_count }
 
 // A bead that's squeezed this hard is white hot.
 const heaviest_load = 3200.0
@@ -38,10 +38,29 @@ pub type Still {
   pub readonly snaps: List<Vec>,
 } where x_and_magnetism.size == bead_count and y_and_strain.size == bead_count
 
+pub spec fn Still.shows(self, rig: Rig, rod: Vec?) -> Bool {
+  @platform == rig.bath.platform
+    and identical(@felt, rig.felt)
+    and identical(@rod, rod)
+    and every bead in rig.bath.beads {
+      @place(bead.id) == (bead.x, bead.y) and @shade(bead.id) == shade_of(rig.motions[bead.id])
+    }
+}
+
 pub fn Still.new(rig: Rig, rod: Vec?, take snaps: List<Vec> = []) -> Still {
+  claim result.shows(rig, rod)
+
   var x_and_magnetism = List.filled(bead_count, u32(0))
   var y_and_strain = List.filled(bead_count, u32(0))
-  for bead in rig.bath.beads {
+  proof bath.no_bead_is_listed_twice(rig.bath)
+  for at, bead in rig.bath.beads {
+    invariant x_and_magnetism.size == bead_count and y_and_strain.size == bead_count
+    invariant every k in 0..at {
+      done = rig.bath.beads[k]
+      x_and_magnetism[done.id] == done.x * level_count + shade_of(rig.motions[done.id]).magnetism
+        and y_and_strain[done.id] == done.y * level_count + shade_of(rig.motions[done.id]).strain
+    }
+
     shade = shade_of(rig.motions[bead.id])
     x_and_magnetism[bead.id] = u32(bead.x * level_count + shade.magnetism)
     y_and_strain[bead.id] = u32(bead.y * level_count + shade.strain)
@@ -58,11 +77,11 @@ pub fn Still.new(rig: Rig, rod: Vec?, take snaps: List<Vec> = []) -> Still {
   }
 }
 
-fn Still.place(self, id: bath.BeadId) -> (Int, Int) {
+fn Still.place(self, id: BeadId) -> (Int, Int) {
   (Int(@x_and_magnetism[id]) / level_count, Int(@y_and_strain[id]) / level_count)
 }
 
-pub fn Still.shade(self, id: bath.BeadId) -> Shade {
+pub fn Still.shade(self, id: BeadId) -> Shade {
   Shade {
     magnetism: Int(@x_and_magnetism[id]) % level_count,
     strain: Int(@y_and_strain[id]) % level_count,
@@ -71,4 +90,13 @@ pub fn Still.shade(self, id: bath.BeadId) -> Shade {
 
 pub fn Still.bath(self) -> Bath {
   Bath(List.filled_by(bead_count, id => @place(id)), @platform)
+}
+
+// Each bath has every bead exactly once, so these two are the same, bead for bead.
+pub proof fn a_still_puts_each_bead_back(taken: Still, rig: Rig, rod: Vec?) {
+  require taken.shows(rig, rod)
+  claim taken.bath().platform == rig.bath.platform
+  claim every was in rig.bath.beads {
+    every bead in taken.bath().beads { bead.id != was.id or bead == was }
+  }
 }

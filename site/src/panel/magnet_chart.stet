@@ -105,6 +105,7 @@ view Outlines() {
   live played = session.replay?.row.plan
 
   plan = @played else return
+
   for slot, strength in plan.strengths key slot {
     if strength == session.drawing.strengths[slot] { continue }
     <Bar class="outline" slot={slot} strength={strength}/>
