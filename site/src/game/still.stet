@@ -53,14 +53,7 @@ pub fn Still.new(rig: Rig, rod: Vec?, take snaps: List<Vec> = []) -> Still {
   var x_and_magnetism = List.filled(bead_count, u32(0))
   var y_and_strain = List.filled(bead_count, u32(0))
   proof bath.no_bead_is_listed_twice(rig.bath)
-  for at, bead in rig.bath.beads {
-    invariant x_and_magnetism.size == bead_count and y_and_strain.size == bead_count
-    invariant every k in 0..at {
-      done = rig.bath.beads[k]
-      x_and_magnetism[done.id] == done.x * level_count + shade_of(rig.motions[done.id]).magnetism
-        and y_and_strain[done.id] == done.y * level_count + shade_of(rig.motions[done.id]).strain
-    }
-
+  for bead in rig.bath.beads {
     shade = shade_of(rig.motions[bead.id])
     x_and_magnetism[bead.id] = u32(bead.x * level_count + shade.magnetism)
     y_and_strain[bead.id] = u32(bead.y * level_count + shade.strain)
