@@ -93,7 +93,8 @@ view Page() {
   // since the solver is exported to Wasm, and so counts as a way in of its own.
   claim never uses solver.after_tick except [Bench.step]
 
-  <main class="dark" on.keydown={buttons.press_key(event)}>
+  // A tooltip that's showing takes Escape's press for itself, so its release closes a replay too.
+  <main class="dark" on.keydown={buttons.press_key(event)} on.keyup.escape={session.close_replay()}>
     <div class="stage">
       <canvas
         tabindex="0"

@@ -1336,6 +1336,13 @@ test "a replay's controls play, pause, step and slow it, and the readout follows
   expect tab.attribute("Full speed", "aria-pressed") == "true" and tab.is_visible("Pause")
   tab.click("Close")
   expect captions(tab) == ["4,000", "Mixing the beads"] and not tab.is_visible("Pause")
+
+  tab.click("Replay try 1")
+  tab.hover("Close")
+  wait(400ms)
+  expect tab.count(css("[role=tooltip]")) == 1
+  tab.press("escape")
+  expect not is_replaying(tab)
 }
 
 test "a replay's Peak goes to the first of two equal moments" {
