@@ -69,6 +69,7 @@ pub fn Attempt.ticks(self) -> Size { @trace.samples.size }
 // The bar that the playhead is in, which it enters as soon as the one before has been played.
 pub fn Attempt.playing_slot(self) -> Size { @ticks() / ticks_per_slot }
 
+// Keeps moment 0, which starts the keeping of stills.
 pub fn Attempt.set_off(edit self, rig: Rig, rod: Vec?) {
   require @trace.samples.is_empty()
   claim if @is_players { @stills.size == 1 and @stills[0].shows(rig, rod) }
