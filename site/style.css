@@ -110,6 +110,8 @@ aside > .tries { flex: 0 1 auto; min-height: 7.5rem; max-height: 22rem; --row-ba
 .tries :is(td, th) { padding: 0.1rem 0.25rem; }
 .tries tr:has([aria-current=true]) { --row-background: #3d2a1a; }
 .tries tr:has([aria-current=true]) td:first-child { box-shadow: inset 3px 0 var(--weight); }
+/* The data table would carry the row's color on past its edge, as this cell's shadow. */
+.tries tr:has([aria-current=true]) td:last-child { box-shadow: none; }
 .tries td:has(.row-buttons) { padding-inline: 0; }
 .row-buttons { display: flex; justify-content: end; gap: 0.1rem; }
 .row-buttons button:not(.icon) { padding-inline: 0.35rem; font-size: 0.75rem; }
