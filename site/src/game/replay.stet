@@ -5,23 +5,20 @@ import ../rules/battery { Strength }
 import ../rules/columns { find_bearing }
 import ./attempt { Attempt }
 import ./logbook { Entry }
-import ./still { Still }
-
-// At quarter speed, each moment lasts this many ticks.
-const slow_ticks = 4
+import ./still { Quarters, Still }
 
 // `force` is in hundredths of the cup's weight, and `height` is in tenths of a bead above the
 // stops.
 pub data Readout { moment: Size, force: Int, strength: Strength, height: Int, bearing: Int }
 
-// Moment 0 is the playhead setting off, and each other is the end of that tick. `ticks_shown` is
-// how long this one has been playing.
+// Moment 0 is the playhead setting off, and each other is the end of that tick. `moment` is the
+// last one reached, and `quarters` is how far it has gone toward the next.
 pub type Replay {
   pub readonly row: Entry,
   pub readonly moment: Size = 0,
   pub readonly is_playing: Bool = true,
   pub readonly is_slow: Bool = false,
-  ticks_shown: Size = 0,
+  pub readonly quarters: Quarters = 0,
 }
   // It's always at one of its row's moments, and pauses at the last.
   claim @row.stills.size == @row.trace.samples.size + 1 and @moment <= @row.trace.samples.size
@@ -47,15 +44,18 @@ pub fn Replay.is_at_end(self) -> Bool { @moment == @last_moment() }
 // Lets one tick of the page's time go by.
 pub fn Replay.step(edit self) {
   if not @is_playing { return }
-  @ticks_shown += 1
-  if @is_slow and @ticks_shown < slow_ticks { return }
-  (@moment, @ticks_shown) = (@moment + 1, 0)
+  if @is_slow and @quarters < 3 {
+    @quarters += 1
+    return
+  }
+
+  (@moment, @quarters) = (@moment + 1, 0)
   if @moment == @row.trace.samples.size { @is_playing = false }
 }
 
 pub fn Replay.play_or_pause(edit self) {
   if @is_at_end() { @moment = 0 }
-  @is_playing = not @is_playing
+  (@is_playing, @quarters) = (not @is_playing, 0)
 }
 
 pub fn Replay.set_slow(edit self, is_slow: Bool) { @is_slow = is_slow }
@@ -64,7 +64,7 @@ pub fn Replay.set_slow(edit self, is_slow: Bool) { @is_slow = is_slow }
 pub fn Replay.go_to(edit self, moment: Int) {
   claim not @is_playing and @moment == max(0, min(moment, @row.trace.samples.size))
 
-  (@moment, @is_playing, @ticks_shown) = (moment.clamp(0, @last_moment()), false, 0)
+  (@moment, @is_playing, @quarters) = (moment.clamp(0, @last_moment()), false, 0)
 }
 
 // The first moment that has the row's peak force.

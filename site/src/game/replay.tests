@@ -48,6 +48,38 @@ test "a replay plays a moment a tick, or one in four, and pauses at the last" {
   expect shown.moment == 60 and not shown.is_playing
 }
 
+// Plays on for this many ticks, and returns the moment and its quarters after each.
+fn play_for(edit shown: Replay, ticks: Size) -> List<(Int, Int)> {
+  if not shown.is_playing { shown.play_or_pause() }
+  List.filled_by(ticks, _ => {
+    shown.step()
+    (Int(shown.moment), Int(shown.quarters))
+  })
+}
+
+test "between two moments, a pause goes back to the last, and full speed goes on to the next" {
+  set_time_limit(2m)
+  var shown = replayed(:canteen, 20).0
+  shown.set_slow(true)
+  shown.go_to(110)
+  expect play_for(edit shown, 2) == [(110, 1), (110, 2)]
+  shown.play_or_pause()
+  expect (shown.moment, shown.quarters) == (110, 0)
+  expect play_for(edit shown, 5) == [(110, 1), (110, 2), (110, 3), (111, 0), (111, 1)]
+
+  shown.go_to(31)
+  expect play_for(edit shown, 1) == [(31, 1)]
+  shown.set_slow(true)
+  expect play_for(edit shown, 1) == [(31, 2)]
+  shown.set_slow(false)
+  expect shown.quarters == 2 and play_for(edit shown, 2) == [(32, 0), (33, 0)]
+
+  shown.set_slow(true)
+  shown.go_to(131)
+  expect play_for(edit shown, 5) == [(131, 1), (131, 2), (131, 3), (132, 0), (132, 0)]
+  expect not shown.is_playing
+}
+
 test "a shattered cup's figures, at its first and last moments and beyond them" {
   set_time_limit(2m)
   var shown = replayed(:canteen, 20).0

@@ -12,6 +12,9 @@ pub const top_level = level_count - 1
 
 pub type Level = Int where 0 <= it <= top_level
 
+// How far it is from one moment toward the next.
+pub type Quarters = Int where 0 <= it < 4
+
 // What colors a bead, apart from whether it bears weight.
 pub data Shade { magnetism: Level, strain: Level }
 
