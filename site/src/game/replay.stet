@@ -1,6 +1,6 @@
 // A second look at a row's try, which can be stopped at any moment. It only reads what the row
 // kept.
-import ../rules/bath { diameter, stop_height }
+import ../rules/bath { Bath, diameter, stop_height }
 import ../rules/battery { Strength }
 import ../rules/columns { find_bearing }
 import ./attempt { Attempt }
@@ -93,6 +93,18 @@ pub fn Replay.still(self) -> read Still {
   claim identical(result, @row.stills[@moment].value)
 
   @row.stills[@moment].value
+}
+
+// The still that it's gliding toward.
+pub fn Replay.next_still(self) -> read Still {
+  require @quarters > 0
+
+  @row.stills[@moment + 1].value
+}
+
+// The bath as it's drawn.
+pub fn Replay.bath(self) -> Bath {
+  if @quarters == 0 { @still().bath() } else { @still().bath_toward(@next_still(), @quarters) }
 }
 
 // What's left in the battery.

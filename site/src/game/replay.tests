@@ -1,5 +1,7 @@
 import random
-import ../physics/rig { Rig }
+import vectors { vec2 }
+import ../physics/iron { Vec }
+import ../physics/rig { Rig, center_of, in_diameters }
 import ../rules/plan { Plan }
 import ./bench { Bench }
 import ./cups { Cup }
@@ -99,6 +101,30 @@ test "the peak is the first of two equal moments, and a battery runs flat when i
   expect flat.map(figures => (figures[1], figures[4])) == [(12, 4), (4, 0), (0, 0)]
 }
 
+// Each bead's place, by its id, and then the platform's.
+fn places_in(bath: Bath) -> List<Vec> {
+  bath.beads.sorted_by(bead => bead.id).map(center_of) + [vec2(28.0, in_diameters(bath.platform))]
+}
+
+test "the bead that moves farthest from moment 9 to 10 goes in four equal steps along one line" {
+  set_time_limit(2m)
+  var shown = replayed(:canteen, 20).0
+  shown.set_slow(true)
+  shown.go_to(9)
+  var pictures: List<List<Vec>> = [places_in(shown.bath())]
+  for _ in 0..4 {
+    _ = play_for(edit shown, 1)
+    pictures.push(places_in(shown.bath()))
+  }
+
+  paths = List.filled_by(600, id => pictures.map(places => places[id]))
+  path = paths.max_by(path => (path[4] - path[0]).length()) else panic("there are no beads")
+  expect (path[4] - path[0]).length().to_fixed(2) == "0.66"
+  for k in 0..4 {
+    expect (path[k + 1] - path[k] - (path[4] - path[0]) / 4.0).length() < 0.0002
+  }
+}
+
 // The steps are seeded and not generated, because each case runs the physics for a whole try.
 test "however a moment is reached, it has the try's own beads, gauge and battery" {
   set_time_limit(5m)
@@ -116,6 +142,14 @@ test "however a moment is reached, it has the try's own beads, gauge and battery
     was = seen[shown.moment]
     expect shown.still().bath() == was.rig.bath and shown.still().felt == was.rig.felt
     expect shown.charge() == was.charge
+    if not shown.is_playing { expect shown.bath() == was.rig.bath }
+    if shown.is_at_end() { continue }
+
+    // Everything is on its own way to the next moment, to a ten-thousandth of a bead each way.
+    (from, to) = (places_in(was.rig.bath), places_in(seen[shown.moment + 1].rig.bath))
+    for k, at in places_in(shown.bath()) {
+      expect (at - from[k].mix(to[k], F64(shown.quarters) / 4.0)).length() < 0.00015
+    }
   }
 }
 

@@ -88,6 +88,21 @@ pub fn Still.bath(self) -> Bath {
   Bath(List.filled_by(bead_count, id => @place(id)), @platform)
 }
 
+// The bath this far on the way to the next moment's, with everything going in a straight line.
+pub fn Still.bath_toward(self, next: Still, quarters: Quarters) -> Bath {
+  places = List.filled_by(bead_count, id => {
+    ((x, y), (next_x, next_y)) = (@place(id), next.place(id))
+    (part_way(x, next_x, quarters), part_way(y, next_y, quarters))
+  })
+
+  Bath(places, part_way(@platform, next.platform, quarters))
+}
+
+// It always rounds down, so a bead that's under the platform at both ends stays under it.
+fn part_way(from: Int, to: Int, quarters: Quarters) -> Int {
+  (from * (4 - quarters) + to * quarters) / 4
+}
+
 // Each bath has every bead exactly once, so these two are the same, bead for bead.
 pub proof fn a_still_puts_each_bead_back(taken: Still, rig: Rig, rod: Vec?) {
   require taken.shows(rig, rod)

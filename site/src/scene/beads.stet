@@ -26,10 +26,12 @@ pub fn looks(rig: Rig) -> List<Look> {
   shaded(rig.bath, id => shade_of(rig.motions[id]))
 }
 
-pub fn looks_in(taken: Still) -> List<Look> {
-  claim are_looks_of(result, taken.bath())
+// The still gives only the shades. What bears weight goes by where the beads are drawn, since a
+// column can part between two moments.
+pub fn looks_in(bath: Bath, taken: Still) -> List<Look> {
+  claim are_looks_of(result, bath)
 
-  shaded(taken.bath(), id => taken.shade(id))
+  shaded(bath, id => taken.shade(id))
 }
 
 fn shaded(bath: Bath, shade_for: fn(BeadId) -> Shade) -> List<Look> {

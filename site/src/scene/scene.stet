@@ -116,11 +116,13 @@ pub fn place_under(point: Vec2, canvas_size: Vec2) -> Vec2 {
 }
 
 pub fn Scene.draw(self, canvas: HTMLCanvasElement, bench: Bench, replay: Replay?, best: Records) {
-  // A frame draws the beads of the replay's moment, or else the bench's, and draws them once.
+  // A frame draws the replay's beads, or else the bench's, and draws them once.
   claim if succeeds { beads.draw.calls.size == 1 }
   claim before beads.draw(_, shown) {
     match replay {
-      some(open) => beads.are_looks_of(shown, open.still().bath())
+      some(open) if open.quarters == 0 => beads.are_looks_of(shown, open.still().bath())
+      some(open) =>
+        beads.are_looks_of(shown, open.still().bath_toward(open.next_still(), open.quarters))
       none => beads.are_looks_of(shown, bench.rig.bath)
     }
   }

@@ -1,6 +1,7 @@
 import ../game/cups { Cup }
 import ../game/logbook { Logbook }
 import ../physics/iron { Vec }
+import ../rules/columns { find_bearing }
 import ../rules/plan { Plan }
 
 // A try of the player's, with the scene and its sight as they were at each moment.
@@ -75,4 +76,56 @@ test "nothing lingers from the ending, from another moment, or from a replay tha
   fresh.follow(replay)
   scene.follow(replay)
   expect scene == fresh and scene.motes.all.is_empty()
+}
+
+// ## Gliding
+
+// Plays from this moment at quarter speed, and returns what's seen after each tick.
+fn glide_from(edit replay: Replay, moment: Int, ticks: Size) -> List<Sight> {
+  replay.set_slow(true)
+  replay.go_to(moment)
+  replay.play_or_pause()
+  List.filled_by(ticks, _ => {
+    replay.step()
+    sight.of_replay(replay)
+  })
+}
+
+test "the platform glides from one moment to the next" {
+  set_time_limit(2m)
+  var replay = played(:canteen, 20).replay
+  expect glide_from(edit replay, 110, 4).map(seen => (seen.platform - 14.0).to_fixed(2))
+    == ["18.63", "18.60", "18.56", "18.53"]
+}
+
+test "a pause between two moments leaves the same scene as a jump to the first" {
+  set_time_limit(2m)
+  Played { replay: opened, sights, .. } = played(:canteen, 20)
+  moment = each(110, 125)
+  var replay = opened, scene = Scene(), jumped = Scene()
+  replay.go_to(moment)
+  jumped.follow(replay)
+  _ = glide_from(edit replay, moment - 2, 0)
+  for _ in 0..each(9, 10, 11) {
+    replay.step()
+    scene.follow(replay)
+  }
+
+  expect sight.of_replay(replay) != sights[moment]
+  replay.play_or_pause()
+  scene.follow(replay)
+  expect sight.of_replay(replay) == sights[moment] and scene == jumped
+}
+
+test "a column that parts or meets between two moments is gold only while it's seen to touch" {
+  set_time_limit(2m)
+  var replay = played(:canteen, 8).replay
+  var changes = 0
+  for moment in 170..190 {
+    marks = glide_from(edit replay, moment, 2)[1].looks.map(look => look.is_bearing)
+    expect marks == find_bearing(replay.bath())
+    if marks.count(bears => bears) != replay.readout().bearing { changes += 1 }
+  }
+
+  expect changes > 10
 }

@@ -31,10 +31,11 @@ pub fn of_bench(bench: Bench) -> Sight {
 
 pub fn of_replay(replay: Replay) -> Sight {
   taken = replay.still()
+  bath = replay.bath()
   Sight {
     cup: replay.row.cup,
-    looks: beads.looks_in(taken),
-    platform: in_diameters(taken.platform),
+    looks: beads.looks_in(bath, taken),
+    platform: in_diameters(bath.platform),
     rod: taken.rod,
     felt: taken.felt,
     ballast_fall: ballast_fall(replay.moment, replay.is_at_end()),
