@@ -10,6 +10,9 @@ import ./room { table_height }
 const cell_bottom: F32 = -5.5
 const cell_height: F32 = 20
 
+// The needle goes no further than this, however great the force.
+const needle_stop = 3.1
+
 // `charge` and `field` run from 0 to 1.
 pub fn draw_battery(edit pass: RenderPass, charge: F32, field: F32, seconds: F32) {
   paint_area(edit pass, vec2(-16, table_height - 1), vec2(2, 20), (edit brush) => {
@@ -58,7 +61,10 @@ fn paint_cell(edit brush: Brush, charge: F32) {
 
 // The needle's angle clockwise from straight up, on a dial that goes to three times the cup's
 // weight.
-fn dial_angle(force: F32) -> F32 { (force.clamp(0, 3.1) - 1.5) * 1.4 }
+fn dial_angle(force: F32) -> F32 { (force.clamp(0, needle_stop) - 1.5) * 1.4 }
+
+// The force that the needle points at.
+pub fn reading(force: F64) -> F64 { force.clamp(0.0, needle_stop) }
 
 // `force` and `limit` are multiples of the cup's weight.
 pub fn draw_gauge(edit pass: RenderPass, force: F32, limit: F32) {

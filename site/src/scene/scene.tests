@@ -129,3 +129,60 @@ test "a column that parts or meets between two moments is gold only while it's s
 
   expect changes > 10
 }
+
+test "the gauge's needle glides, even to its stop when the platform hits bottom" {
+  set_time_limit(2m)
+  var shattered = played(:canteen, 20).replay
+  expect glide_from(edit shattered, 31, 2)[1].felt.to_fixed(2) == "0.87"
+  expect shattered.readout().force == 91
+
+  // The force goes from 0.90 to 12.84, and the needle stops at 3.1.
+  var bottomed = played(:canteen, 0).replay
+  expect glide_from(edit bottomed, 208, 4).map(seen => seen.felt.to_fixed(2))
+    == ["1.45", "2.00", "2.55", "12.84"]
+}
+
+fn falls_in(sights: [Sight]) -> List<Text> {
+  sights.map(seen => seen.ballast_fall?.to_fixed(2) else "gone")
+}
+
+test "the late weights glide down, and stay on the platform once they've landed" {
+  set_time_limit(2m)
+  var replay = played(:imperial, 8).replay
+  falls = falls_in(glide_from(edit replay, 234, 8))
+  expect [falls[3], falls[5], falls[7]] == ["4.50", "4.05", "3.60"]
+  landing = falls_in(glide_from(edit replay, 239, 6))
+  expect [landing[1], landing[3], landing[5]] == ["0.45", "0.00", "0.00"]
+}
+
+test "late weights that are called off stay where they were until the last moment" {
+  set_time_limit(2m)
+  Played { replay: opened, sights, .. } = played(:imperial, 0)
+  var replay = opened
+  glided = glide_from(edit replay, 208, 4)
+  heights = ([sights[208]] + glided).map(seen => {
+    seen.ballast_fall.map(fall => (seen.platform + F64(fall)).to_fixed(3)) else "gone"
+  })
+
+  expect heights == ["43.017", "43.017", "43.017", "43.017", "gone"]
+}
+
+test "the rod comes at its first moment, glides, and stays still through its last" {
+  set_time_limit(2m)
+  Played { replay: opened, sights, .. } = played(:canteen, 7, is_stirred: true)
+  var replay = opened
+
+  // It's there from moment 141 to 200, and the glass holds it back until 143.
+  rods = glide_from(edit replay, 140, 61 * 4).map(seen => seen.rod)
+  expect rods[..3].all(rod => rod is none) and rods[243] is none
+  expect rods[239..243].all(rod => rod == sights[200].rod)
+  places = rods.filter_map(rod => rod)
+  expect places.size == 240
+  for moment in 0..59 {
+    (from, to) = (places[moment * 4], places[moment * 4 + 4])
+    expect some(from) == sights[141 + moment].rod and (from != to) == (moment >= 2)
+    for k in moment * 4..moment * 4 + 4 {
+      expect (places[k + 1] - places[k] - (to - from) / 4.0).length() < 1e-9
+    }
+  }
+}

@@ -1,10 +1,12 @@
 // What a frame shows of the bench, either as it is or as it was.
+import shading { mix }
 import ../game/bench { Bench }
 import ../game/cups { Cup }
 import ../game/replay { Replay }
 import ../physics/iron { Vec }
 import ../physics/rig { in_diameters }
 import ./beads { Look }
+import ./instruments { reading }
 import ./weights { ballast_fall }
 
 pub data Sight {
@@ -32,12 +34,32 @@ pub fn of_bench(bench: Bench) -> Sight {
 pub fn of_replay(replay: Replay) -> Sight {
   taken = replay.still()
   bath = replay.bath()
-  Sight {
+  var seen = Sight {
     cup: replay.row.cup,
     looks: beads.looks_in(bath, taken),
     platform: in_diameters(bath.platform),
     rod: taken.rod,
     felt: taken.felt,
     ballast_fall: ballast_fall(replay.moment, replay.is_at_end()),
+  }
+
+  if replay.quarters > 0 { seen.glide(replay) }
+  seen
+}
+
+// Moves what isn't in the bath toward the next moment. What that doesn't have stays where it is.
+fn Sight.glide(edit self, replay: Replay) {
+  (next, share) = (replay.next_still(), F64(replay.quarters) / 4.0)
+  if @rod is some(from) and next.rod is some(to) { @rod = from.mix(to, share) }
+
+  // Hitting bottom is far off the dial, so going by the force would make the needle jump.
+  @felt = reading(@felt) + (reading(next.felt) - reading(@felt)) * share
+
+  // The fall is measured from the platform, so to stay still it grows as that sinks.
+  fall = @ballast_fall else return
+  next_moment = replay.moment + 1
+  @ballast_fall = match ballast_fall(next_moment, next_moment == replay.last_moment()) {
+    some(next_fall) => mix(fall, next_fall, F32(share))
+    none => fall + F32(in_diameters(replay.still().platform) - @platform)
   }
 }
