@@ -7,6 +7,7 @@ import ./rules/plan { Mark, Plan }
 import ./scene/beads
 import ./scene/motes { Motes }
 import ./physics/oil
+import ./physics/rig { center_of }
 
 with test_tabs
 
@@ -1597,4 +1598,113 @@ test "a try that was redrawn is replayed as it was played, and outlines the bars
   play_into_bar(tab, 2)
   expect captions(tab) == [(4000 - 5 * playhead(tab)).with_commas(), "Rehearsing your drawing"]
   expect marked_rows(tab) == ["1"]
+}
+
+// ## Gliding at quarter speed
+
+// From here on, there's a frame for each tick. It returns just after one, so that the next twenty
+// waits can each be rounded up to a millisecond without taking in another.
+fn slow_down(tab: BrowserTab) {
+  tab.set_frame_rate(60)
+  wait(100ms)
+  moment = playhead(tab)
+  while playhead(tab) == moment { wait(1ms) }
+  tab.click("Quarter speed")
+}
+
+fn play_from(tab: BrowserTab, moment: Int) {
+  press_chart_at(tab, F64(moment))
+  tab.press("p")
+}
+
+fn wait_sixtieths(count: Int) { wait(Duration.from_ms((1000 * count).ceil_div(60))) }
+
+fn look_at_next_sixtieth(tab: BrowserTab) {
+  tab.set_gpu_drawing(true)
+  wait_sixtieths(1)
+  tab.set_gpu_drawing(false)
+}
+
+test "while a replay glides, its figures and its controls go by the last moment reached" {
+  set_time_limit(30m)
+  tab = open_world()
+  replay_steady(tab, 20, "Shattered, 2.66×, 2,640")
+  slow_down(tab)
+  play_from(tab, 110)
+  for _ in 0..3 {
+    wait_sixtieths(1)
+    expect readout(tab) == "1.83 s | 0.00× | 20 | 18.7 beads | 0 | 1,800"
+    expect moment_shown(tab) == 110
+    tab.click("Quarter speed")
+  }
+
+  wait_sixtieths(1)
+  expect readout(tab) == "1.85 s | 0.00× | 20 | 18.5 beads | 0 | 1,780" and moment_shown(tab) == 111
+
+  for (label, moment) in [("One tick forward", 111), ("One tick back", 109)] {
+    play_from(tab, 110)
+    wait_sixtieths(2)
+    tab.click(label)
+    expect moment_shown(tab) == moment and tab.is_visible("Play")
+  }
+
+  play_from(tab, 131)
+  wait_sixtieths(2)
+  for _ in 0..2 { tab.press("p") }
+  for _ in 0..4 {
+    expect captions(tab) == ["1,380", "Replaying try 1"]
+    wait_sixtieths(1)
+  }
+
+  expect captions(tab) == ["1,360", "Replaying try 1", "Shattered"] and tab.is_visible("Play")
+  expect moment_shown(tab) == 132 and readout(tab).contains("15.9 beads")
+
+  play_from(tab, 31)
+  wait_sixtieths(2)
+  expect readout(tab).starts_with("0.52 s | 0.91× | ")
+  tab.click("Full speed")
+  for moment in [32, 33] {
+    wait_sixtieths(1)
+    expect moment_shown(tab) == moment
+  }
+}
+
+// Each bead's center at this moment of a steady 20, by its id.
+fn centers_at(moment: Int) -> List<Vec2> {
+  var twin = Bench(:canteen, Plan.steady(20))
+  for _ in 0..moment { twin.step() }
+  twin.rig.bath.beads.sorted_by(bead => bead.id).map(bead => center_of(bead).to_f32())
+}
+
+// A hundred pixels from across the top of the bath and the platform.
+fn glimpse(tab: BrowserTab) -> List<TestColor> {
+  look_at_next_sixtieth(tab)
+  List.filled_by(100, k => seen_at(tab, 2 + F32(k) * 0.53, 20 + F32(k % 20) * 0.7))
+}
+
+test "a bead is drawn on its way between two moments, and a pause draws the first of them" {
+  set_time_limit(30m)
+  tab = open_world()
+  tab.resize(1280, 720)
+  replay_steady(tab, 20, "Shattered, 2.66×, 2,640")
+  slow_down(tab)
+
+  // The fastest bead covers the first two points at moment 9, and the last two at moment 10.
+  (from, to) = (centers_at(9), centers_at(10))
+  id = List.filled_by(600, id => id).max_by(id => (to[id] - from[id]).length())
+    else panic("no bead")
+  shares: List<F32> = [-0.5, 0, 1, 1.5]
+  points = shares.map(share => from[id].mix(to[id], share))
+  play_from(tab, 9)
+  wait_sixtieths(1)
+  look_at_next_sixtieth(tab)
+  expect points.map(at => seen_at(tab, at.x, at.y).b > 100) == [false, true, true, false]
+
+  press_chart_at(tab, 110.0)
+  pressed = glimpse(tab)
+  tab.press("p")
+  wait_sixtieths(1)
+  expect glimpse(tab) != pressed
+  tab.press("p")
+  expect glimpse(tab) == pressed
 }
