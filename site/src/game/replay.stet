@@ -23,6 +23,8 @@ pub type Replay {
   // It's always at one of its row's moments, and pauses at the last.
   claim @row.stills.size == @row.trace.samples.size + 1 and @moment <= @row.trace.samples.size
   claim not (@is_playing and @moment == @row.trace.samples.size)
+  // It's never paused between two moments.
+  claim @is_playing or @quarters == 0
   // No control changes what there is to see.
   claim every method { identical(@row, old @row) }
 
@@ -43,6 +45,16 @@ pub fn Replay.is_at_end(self) -> Bool { @moment == @last_moment() }
 
 // Lets one tick of the page's time go by.
 pub fn Replay.step(edit self) {
+  // It goes on by a quarter of a moment, or at full speed to the next whole one.
+  claim 4 * @moment + @quarters
+    == if not old @is_playing {
+      4 * old @moment
+    } else if old @is_slow {
+      4 * old @moment + old @quarters + 1
+    } else {
+      4 * (old @moment + 1)
+    }
+
   if not @is_playing { return }
   if @is_slow and @quarters < 3 {
     @quarters += 1
@@ -54,6 +66,8 @@ pub fn Replay.step(edit self) {
 }
 
 pub fn Replay.play_or_pause(edit self) {
+  claim if old @is_playing { not @is_playing and @moment == old @moment }
+
   if @is_at_end() { @moment = 0 }
   (@is_playing, @quarters) = (not @is_playing, 0)
 }
@@ -98,6 +112,7 @@ pub fn Replay.still(self) -> read Still {
 // The still that it's gliding toward.
 pub fn Replay.next_still(self) -> read Still {
   require @quarters > 0
+  claim identical(result, @row.stills[@moment + 1].value)
 
   @row.stills[@moment + 1].value
 }

@@ -111,3 +111,38 @@ pub proof fn a_still_puts_each_bead_back(taken: Still, rig: Rig, rod: Vec?) {
     every bead in taken.bath().beads { bead.id != was.id or bead == was }
   }
 }
+
+// It's that many quarters of the way, to within one of the bath's units.
+spec fn is_part_way(at: Int, from: Int, to: Int, quarters: Int) -> Bool {
+  (4 * (at - from) - quarters * (to - from)).abs() < 4
+}
+
+spec fn is_between(at: Int, from: Int, to: Int) -> Bool { min(from, to) <= at <= max(from, to) }
+
+// `from` and `to` are the try's own rig at two moments. The harm that must never happen is a bead
+// or the platform being shown beyond its places in those.
+pub proof fn a_glide_goes_straight_and_never_beyond(
+  taken: Still,
+  next: Still,
+  from: Rig,
+  to: Rig,
+  quarters: Quarters,
+) {
+  require taken.shows(from, taken.rod) and next.shows(to, next.rod)
+
+  spec shown = taken.bath_toward(next, quarters)
+  claim is_part_way(shown.platform, from.bath.platform, to.bath.platform, quarters)
+  claim is_between(shown.platform, from.bath.platform, to.bath.platform)
+  claim every bead in shown.beads {
+    every start in from.bath.beads {
+      every end in to.bath.beads {
+        if start.id == bead.id == end.id {
+          is_part_way(bead.x, start.x, end.x, quarters)
+            and is_part_way(bead.y, start.y, end.y, quarters)
+            and is_between(bead.x, start.x, end.x)
+            and is_between(bead.y, start.y, end.y)
+        }
+      }
+    }
+  }
+}

@@ -32,6 +32,20 @@ pub fn of_bench(bench: Bench) -> Sight {
 }
 
 pub fn of_replay(replay: Replay) -> Sight {
+  claim if replay.quarters > 0 {
+    glided = replay.still().bath_toward(replay.next_still(), replay.quarters)
+    result.platform == in_diameters(glided.platform)
+  }
+
+  // Nothing is left part of the way by a pause.
+  claim if not replay.is_playing {
+    beads.are_looks_of(result.looks, replay.still().bath())
+      and result.platform == in_diameters(replay.still().platform)
+      and identical(result.rod, replay.still().rod)
+      and identical(result.felt, replay.still().felt)
+      and identical(result.ballast_fall, ballast_fall(replay.moment, replay.is_at_end()))
+  }
+
   taken = replay.still()
   bath = replay.bath()
   var seen = Sight {
