@@ -56,3 +56,58 @@ or the gliding.
   a bead, which is the gap that README.md names, and hurts nobody.
 
 I didn't hear the sound, or see a real GPU's frame rate.
+
+## 2027-01-08, a second look, at 8b1c678
+
+Two more bugs, both in the layout. I didn't go back over the three above, and the code hasn't
+changed since they were found.
+
+### Bugs, worst first
+
+1. **Taking over from the tour can move the chart under your stroke, so you draw the wrong
+   strengths.**
+   - Input: open the page at 1280 by 720, and wait six seconds for the tour's first "Caught". While
+     that shows, scroll the panel to its end. Press on the first bar at strength 5, and drag level
+     to the right.
+   - Right: a steady 5. The page says "Draw to take over", and the pointer never went up or down.
+   - Seen: the chart jumps about 80 pixels down at the press. The first bar is 5, those after it are
+     20, and the cost says "Runs flat at 3.5 s". It's the same at 1366 by 650, 1536 by 730 and 1024
+     by 700. At 1440 by 790 they're 13 or 14. It didn't happen at 1920 by 950.
+   - Also seen, at 1280 by 720 with scrollbars that take up room: without any scrolling, that stroke
+     draws a 5 and then 6s. With the panel scrolled, pressing "Drop the cup" twice in one place
+     changes bar 8 of the try from 8 to 6.
+2. **In a small window that's wider than it's tall, the scene all but vanishes.**
+   - Input: open the page at 412 by 380, 393 by 360 or 360 by 330, which are about a phone's half of
+     a split screen.
+   - Right: the bath and the cup can be seen, as they can at 360 by 568, since they're the point of
+     the page. README.md names no least size, though the tests leave out windows this small.
+   - Seen: the scene is 44, 25 and 0 pixels wide, and no scrolling brings it out. At 412 by 380, the
+     key to the colors covers the bath and a corner of the drawing, the battery lies over the title,
+     and "Draw to take over" runs off the window. The scene comes back in a larger window.
+
+### For the owner to decide
+
+- **Undropped can offer a drawing that has been dropped.** Drop a steady 7, raise one bar, put it
+  back, and press W. Undropped appears, and brings back the steady 7, which has a row. Nothing is
+  lost.
+- **With scrollbars that take up room, the table of tries scrolls sideways.** With four rows at 1280
+  by 720, it gains a third scrollbar and shows under two rows. At 1024 by 650, each row's button for
+  bringing back its drawing is out of sight until you scroll to it.
+
+### What I tried
+
+Most of this was on the built site, in Chromium and in real time.
+
+- Twelve tries over the six cups, each redrawn at random as it played. At every moment of each
+  replay, the battery and the magnet matched a sum made from the row's bars. Each row's drawing,
+  dropped again, repeated its trace exactly.
+- Sixty six-second catches. The page then held 130 MB of JavaScript memory, and was about as quick
+  as after one. After 64 short tries, scrolling and Tab each reached all 60 rows.
+- The sound, by reading its volume and its notes. It hums with the magnet, rings once for a
+  shattered cup, and is silent in a replay and when it's switched off.
+- A tab hidden for ten minutes in mid-try, 10, 50 and 144 frames a second, windows from 300 by 1 to
+  3840 by 2160, printing, Caps Lock, drawing with the whole page selected, and 450 random steps.
+- Off the page, about 1,200 drawings, looking for advice that the try contradicts, such as "Spend
+  less before the oil" when nothing was spent there. I found none.
+
+I didn't hear the sound, or use a real GPU, a real phone or any browser but Chromium.
