@@ -1708,3 +1708,103 @@ test "a bead is drawn on its way between two moments, and a pause draws the firs
   tab.press("p")
   expect glimpse(tab) == pressed
 }
+
+// ## A second press in the same place
+
+type Tool = mouse | finger
+
+// In pixels, from the window's top left corner.
+data Spot { x: F64, y: F64 }
+
+fn open_window(width: Int, height: Int, tool: Tool = :mouse) -> BrowserTab {
+  tab = open_world(has_touch_screen: tool == :finger)
+  tab.resize(width, height)
+  tab
+}
+
+// Scrolls the target into sight, and finds its middle.
+fn aim_at(tab: BrowserTab, target: Str) -> Spot {
+  tab.hover(target)
+  box = tab.bounding_box(target)
+  Spot { x: box.x + box.width / 2.0, y: box.y + box.height / 2.0 }
+}
+
+// Where a bar has this strength, as the chart lies now.
+fn spot_of_bar(tab: BrowserTab, bar: Int, strength: Int) -> Spot {
+  box = tab.bounding_box(css("#drawing"))
+  scale = box.width / 400.0
+  Spot { x: box.x + F64(25 + bar * 10) * scale, y: box.y + F64(138 - strength * 6) * scale }
+}
+
+// These go by the window, so they reach whatever has come to lie at the spot.
+fn put_down(tab: BrowserTab, tool: Tool, at: Spot) {
+  if tool == :finger {
+    tab.finger_down(css("html"), at.x, at.y)
+  } else {
+    tab.point_at(css("html"), at.x, at.y)
+    tab.pointer_down()
+  }
+}
+
+fn slide(tab: BrowserTab, tool: Tool, to: Spot) {
+  if tool == :finger {
+    tab.finger_move(css("html"), to.x, to.y)
+  } else {
+    tab.point_at(css("html"), to.x, to.y)
+  }
+}
+
+fn lift(tab: BrowserTab, tool: Tool) {
+  if tool == :finger { tab.finger_up() } else { tab.pointer_up() }
+}
+
+fn press_at(tab: BrowserTab, tool: Tool, at: Spot) {
+  put_down(tab, tool, at)
+  lift(tab, tool)
+}
+
+fn press_twice(tab: BrowserTab, tool: Tool, target: Str) {
+  at = aim_at(tab, target)
+  press_at(tab, tool, at)
+  wait(130ms)
+  press_at(tab, tool, at)
+}
+
+test "pressing Close twice closes the replay, and leaves the drawing alone" {
+  set_time_limit(30m)
+  ((width, height), tool) = (each((390, 844), (820, 1180)), each(Tool.mouse, Tool.finger))
+  tab = open_window(width, height, tool)
+  drop_steady(tab, 20)
+  wait_for_verdict(tab)
+  set_bars(tab, 1, 36, 5)
+  tab.click("Replay try 1")
+  wait(1s)
+  press_twice(tab, tool, "Close")
+  expect not is_replaying(tab) and bars_shown(tab) == List.filled(36, 5)
+
+  wait(1s)
+  set_bars(tab, 10, 10, 9)
+  expect tab.texts(css("#cost")) == ["Costs 1,840 of 4,000"]
+}
+
+test "pressing Replay twice plays it, while a button that stays counts both presses" {
+  set_time_limit(30m)
+  tool = each(Tool.mouse, Tool.finger)
+  tab = open_window(390, 800, tool)
+  drop_steady(tab, 20)
+  wait_for_verdict(tab)
+  tab.scroll_by(css("aside"), 0.0, 2000.0)
+  press_twice(tab, tool, "Replay try 1")
+  wait(500ms)
+  expect tab.is_visible("Pause") and tab.attribute("Full speed", "aria-pressed") == "true"
+  expect 0 < moment_shown(tab) < 60 and tab.count(css(".verdict")) == 0
+  wait(2s)
+  expect moment_shown(tab) == 132 and tab.is_visible("Play")
+
+  tab.press("home")
+  press_twice(tab, tool, "One tick forward")
+  expect moment_shown(tab) == 2 and tab.is_visible("Play")
+  tab.click("Close")
+  set_bars(tab, 1, 1, 3)
+  expect bars_shown(tab) == [3] + List.filled(35, 20)
+}
