@@ -1808,3 +1808,99 @@ test "pressing Replay twice plays it, while a button that stays counts both pres
   set_bars(tab, 1, 1, 3)
   expect bars_shown(tab) == [3] + List.filled(35, 20)
 }
+
+fn is_within(at: Spot, box: BoundingBox) -> Bool {
+  box.x <= at.x <= box.x + box.width and box.y <= at.y <= box.y + box.height
+}
+
+// All that a press or a drag could change: what's shown, the drawing, the scrolling and the focus.
+fn page_state(tab: BrowserTab) -> (Text, List<BoundingBox>, List<Text>) {
+  (tab.screen(), tab.bounding_boxes(css(".bar")), tab.texts(css(":focus")))
+}
+
+// The steps are seeded and not generated, because each case needs a real browser.
+test "whichever button is pressed, a quick press or drag beside it does nothing to anything else" {
+  set_time_limit(30m)
+  (width, height, tool) = each((390, 800, Tool.finger), (390, 800, :mouse), (1280, 720, :mouse))
+  tab = open_window(width, height, tool)
+  tab.store(:local, "records", saved_with(List.filled(36, 6)))
+  drop_steady(tab, 20)
+  wait_for_verdict(tab)
+  set_bars(tab, 1, 36, 3)
+  var rng = random.new(width), strays = 0
+  for button in [
+    css("#best"), css("#undropped"), css("th:first-child button"), "Bring back drawing 1",
+    "Replay try 1", "Quarter speed", "Full speed", "One tick back", "One tick forward",
+    "Go to the peak", "Close", "Replay try 1", css(".actions .primary"), "Sound",
+    css(".actions [data-tip-keys=W]"), css("[role=tab]:nth-child(2)"),
+  ] {
+    // The first press is just inside an edge, and the second is just outside it.
+    middle = aim_at(tab, button)
+    box = tab.bounding_box(button)
+    (across, down) = [(1.0, 0.0), (-1.0, 0.0), (0.0, 1.0), (0.0, -1.0)][rng.below(4)]
+    first = Spot {
+      x: middle.x + across * (box.width / 2.0 - 1.5),
+      y: middle.y + down * (box.height / 2.0 - 1.5),
+    }
+
+    second = Spot { x: first.x + across * 9.9, y: first.y + down * 9.9 }
+    press_at(tab, tool, first)
+    wait(Duration.from_ms(rng.below(500)))
+    if not (tab.is_visible(button) and is_within(second, tab.bounding_box(button))) {
+      before = page_state(tab)
+      put_down(tab, tool, second)
+      if rng.below(2) == 0 { slide(tab, tool, Spot { x: second.x, y: second.y - 60.0 }) }
+      lift(tab, tool)
+      expect (button, page_state(tab)) == (button, before)
+      strays += 1
+    }
+
+    wait(600ms)
+  }
+
+  expect strays >= 12
+}
+
+test "a press counts at once if it's over half a second or ten pixels from one on a button" {
+  set_time_limit(30m)
+  tool = each(Tool.mouse, Tool.finger)
+  tab = open_window(1280, 720, tool)
+
+  // The tour's button ends eight pixels to the left of this one.
+  sound = tab.bounding_box("Sound")
+  first = Spot { x: sound.x + 1.0, y: sound.y + sound.height / 2.0 }
+  for (gap, distance, counts) in [
+    (0ms, 9.9, false),
+    (490ms, 9.9, false),
+    (510ms, 9.9, true),
+    (0ms, 10.5, true),
+  ] {
+    was_touring = tab.is_visible("Take over")
+    press_at(tab, tool, first)
+    wait(gap)
+    press_at(tab, tool, Spot { x: first.x - distance, y: first.y })
+    expect (tab.is_visible("Take over") != was_touring) == counts
+    wait(1s)
+  }
+
+  // A chart isn't a button, and a key isn't a press.
+  for (bar, strength) in [(1, 3), (2, 3), (2, 4)] {
+    press_at(tab, tool, spot_of_bar(tab, bar, strength))
+  }
+
+  expect bars_shown(tab) == [3, 4] + List.filled(34, 8)
+  for x in [first.x, first.x - 9.9] { press_at(tab, tool, Spot { x, y: first.y }) }
+  tab.press_in("Watch", "enter")
+  expect tab.is_visible("Take over")
+}
+
+test "pressing the tour's row twice doesn't press the player's row that takes its place" {
+  set_time_limit(30m)
+  tab = open_window(1280, 720)
+  drop_steady(tab, 20)
+  wait_for_verdict(tab)
+  tab.click("Watch")
+  wait_for_verdict(tab)
+  press_twice(tab, :mouse, "Bring back drawing 1")
+  expect bars_shown(tab) == List.filled(36, 8) and marked_rows(tab) == []
+}
