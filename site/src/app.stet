@@ -14,6 +14,7 @@ import ./panel/replay_bar { ReplayBar }
 import ./physics/iron { Grain }
 import ./physics/rig { Rig }
 import ./physics/solver { tick_seconds }
+import ./presses
 import ./scene/beads
 import ./scene/scene { Scene }
 import ./session
@@ -94,7 +95,12 @@ view Page() {
   claim never uses solver.after_tick except [Bench.step]
 
   // A tooltip that's showing takes Escape's press for itself, so its release closes a replay too.
-  <main class="dark" on.keydown={buttons.press_key(event)} on.keyup.escape={session.close_replay()}>
+  <main
+    class="dark"
+    on.mount={presses.stop_strays()}
+    on.keydown={buttons.press_key(event)}
+    on.keyup.escape={session.close_replay()}
+  >
     <div class="stage">
       <canvas
         tabindex="0"

@@ -1,7 +1,7 @@
 import json
 import random
 import shading { Vec2, vec2 }
-import test_tabs { BoundingBox, BrowserTab, TestColor, css, open_blank_tab, open_tab, wait }
+import test_tabs { BoundingBox, BrowserTab, TestColor, css, open_blank_tab, open_tab, role, wait }
 import ./game/bench { Bench }
 import ./rules/plan { Mark, Plan }
 import ./scene/beads
@@ -755,6 +755,7 @@ test "the best button ends the tour, and loses no undropped drawing" {
   tab.click("Watch")
   tab.click("Best: 2,160")
   expect tab.is_visible("Watch") and bars_shown(tab) == List.filled(36, 6)
+  wait(between_presses)
   tab.click(undropped)
   expect bars_shown(tab) == List.filled(36, 3)
 }
@@ -1131,12 +1132,16 @@ test "a shortcut's repeats change nothing on the page" {
 
 const undropped = "Bring back an undropped drawing"
 
+// That button comes where Watch was, and a press there any sooner would be half of a double click.
+const between_presses = 510ms
+
 test "a drawing outlasts the tour" {
   tab = open_tab("/")
   set_bars(tab, 1, 36, 3)
   expect not tab.is_visible(undropped)
   tab.click("Watch")
   expect bars_shown(tab) == List.filled(36, 8)
+  wait(between_presses)
   tab.click(undropped)
   expect bars_shown(tab) == List.filled(36, 3)
   expect tab.is_visible("Watch") and not tab.is_visible(undropped)
@@ -1177,6 +1182,9 @@ test "whichever controls are used, a drawing is only ever lost by drawing over i
   tab = open_world()
   drop_steady(tab, 20)
   wait_for_verdict(tab)
+
+  // With so few frames, no try gets as far as its row.
+  tab.set_frame_rate(1)
   var rng = random.new(1), made = List<List<Int>>()
   for step in 0..40 {
     match rng.below(6) {
@@ -1190,6 +1198,8 @@ test "whichever controls are used, a drawing is only ever lost by drawing over i
       4 => if tab.is_visible("Bring back drawing 1") { tab.click("Bring back drawing 1") }
       else => if tab.is_visible(undropped) { tab.click(undropped) }
     }
+
+    wait(between_presses)
   }
 
   expect made.size >= 3
@@ -1815,7 +1825,9 @@ fn is_within(at: Spot, box: BoundingBox) -> Bool {
 
 // All that a press or a drag could change: what's shown, the drawing, the scrolling and the focus.
 fn page_state(tab: BrowserTab) -> (Text, List<BoundingBox>, List<Text>) {
-  (tab.screen(), tab.bounding_boxes(css(".bar")), tab.texts(css(":focus")))
+  // All that's after the hint is a tooltip, which follows the pointer whether it presses or not.
+  shown = tab.screen().cut_text(tab.texts(css(".hint"))[0]).0
+  (shown, tab.bounding_boxes(css(".bar")), tab.texts(css(":focus")))
 }
 
 // The steps are seeded and not generated, because each case needs a real browser.
@@ -1827,22 +1839,27 @@ test "whichever button is pressed, a quick press or drag beside it does nothing 
   drop_steady(tab, 20)
   wait_for_verdict(tab)
   set_bars(tab, 1, 36, 3)
+  tab.set_frame_rate(2)
   var rng = random.new(width), strays = 0
-  for button in [
-    css("#best"), css("#undropped"), css("th:first-child button"), "Bring back drawing 1",
-    "Replay try 1", "Quarter speed", "Full speed", "One tick back", "One tick forward",
-    "Go to the peak", "Close", "Replay try 1", css(".actions .primary"), "Sound",
-    css(".actions [data-tip-keys=W]"), css("[role=tab]:nth-child(2)"),
-  ] {
-    // The first press is just inside an edge, and the second is just outside it.
+  labels = [
+    "Best: 2,160", undropped, "Bring back drawing 1", "Replay try 1", "Quarter speed", "Full speed",
+    "One tick back", "One tick forward", "Go to the peak", "Close", "Drop the cup", "Sound",
+  ]
+
+  others = ["th:first-child button", "[data-tip-keys=W]", "[role=tab]:nth-child(2)"]
+  for button in labels.map(label => role(:button, label)) + others.map(other => css(other)) {
+    // The mouse presses just inside an edge, and then just outside it. A browser would give both of
+    // a finger's to the same button, so that's only tried where the button has moved or gone.
     middle = aim_at(tab, button)
     box = tab.bounding_box(button)
-    (across, down) = [(1.0, 0.0), (-1.0, 0.0), (0.0, 1.0), (0.0, -1.0)][rng.below(4)]
-    first = Spot {
+    inward = if middle.y > F64(height) / 2.0 { -1.0 } else { 1.0 }
+    (across, down) = [(1.0, 0.0), (-1.0, 0.0), (0.0, inward)][rng.below(3)]
+    edge = Spot {
       x: middle.x + across * (box.width / 2.0 - 1.5),
       y: middle.y + down * (box.height / 2.0 - 1.5),
     }
 
+    first = if tool == :finger { middle } else { edge }
     second = Spot { x: first.x + across * 9.9, y: first.y + down * 9.9 }
     press_at(tab, tool, first)
     wait(Duration.from_ms(rng.below(500)))
@@ -1858,7 +1875,7 @@ test "whichever button is pressed, a quick press or drag beside it does nothing 
     wait(600ms)
   }
 
-  expect strays >= 12
+  expect strays >= (if tool == :finger { 2 } else { 12 })
 }
 
 test "a press counts at once if it's over half a second or ten pixels from one on a button" {

@@ -43,7 +43,8 @@ pub view Tries() {
         </span>
         "peak" => "{words.as_multiple(row.peak)}"
         "spent" => "{row.spent.with_commas()}"
-        else => <RowButtons number={row.number}/>
+        // The tour's rows have the same numbers as the player's, but not the same buttons.
+        else => <RowButtons key={session.is_touring} number={row.number}/>
       }
     }
   </data_table.Table>
