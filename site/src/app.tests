@@ -1921,3 +1921,23 @@ test "pressing the tour's row twice doesn't press the player's row that takes it
   press_twice(tab, :mouse, "Bring back drawing 1")
   expect bars_shown(tab) == List.filled(36, 8) and marked_rows(tab) == []
 }
+
+// ## A chart stays under its pointer
+
+test "a level stroke that takes over from the tour draws a steady strength" {
+  set_time_limit(30m)
+  (width, height, scroll) =
+    each((1280, 720, 2000.0), (1366, 650, 2000.0), (1440, 790, 2000.0), (1280, 720, 0.0))
+  tab = open_window(width, height)
+  wait_for_verdict(tab)
+  tab.scroll_by(css("aside"), 0.0, scroll)
+  (first, last) = (spot_of_bar(tab, 1, 5), spot_of_bar(tab, 36, 5))
+  put_down(tab, :mouse, first)
+  slide(tab, :mouse, last)
+  lift(tab, :mouse)
+  expect bars_shown(tab) == List.filled(36, 5)
+  expect tab.texts(css("#cost")) == ["Costs 1,800 of 4,000"]
+
+  // Nor does it move afterward, when the next press may be on its way.
+  expect spot_of_bar(tab, 1, 5) == first
+}
