@@ -1941,3 +1941,40 @@ test "a level stroke that takes over from the tour draws a steady strength" {
   // Nor does it move afterward, when the next press may be on its way.
   expect spot_of_bar(tab, 1, 5) == first
 }
+
+// Keeps a finger on the chart, with the panel as far down as leaves it in sight, and presses keys.
+fn expect_charts_to_stay(tab: BrowserTab, chart: Str, keys: [Str]) {
+  tab.scroll_by(css("aside"), 0.0, 2000.0)
+  at = aim_at(tab, css(chart))
+  boxes = tab.bounding_boxes(css("figure svg"))
+  put_down(tab, :finger, at)
+  for key in keys {
+    tab.press(key)
+    expect (key, tab.bounding_boxes(css("figure svg"))) == (key, boxes)
+    if key == "d" { wait_for_verdict(tab) } else { wait(100ms) }
+    expect (key, tab.bounding_boxes(css("figure svg"))) == (key, boxes)
+  }
+
+  lift(tab, :finger)
+}
+
+test "while a chart is held, neither moves, whatever comes or goes around them" {
+  set_time_limit(30m)
+
+  // A test's scrollbars take up no room, so the last window stands for one of 360 that has them.
+  (width, height, chart) =
+    each((1024, 650, "#drawing"), (390, 844, "#drawing"), (345, 568, "#force"))
+  tab = open_window(width, height, :finger)
+  choose_cup(tab, "Willow")
+  set_bars(tab, 1, 36, 20)
+
+  // The cup and the cost change, and then come Undropped, a verdict, a row and the Best button.
+  expect_charts_to_stay(tab, chart, ["w", "w", "d", "w", "w"])
+  expect tab.is_visible(undropped) and best_shown(tab) == ["Best: 2,880"]
+
+  // A replay's strip comes, and then goes while the same finger is down or a new one.
+  tab.focus("Replay try 1")
+  expect_charts_to_stay(tab, chart, ["enter", "escape", "enter"])
+  expect is_replaying(tab)
+  expect_charts_to_stay(tab, chart, ["escape", "w"])
+}
