@@ -15,30 +15,38 @@
 body { margin: 0; background: var(--panel); }
 
 /* The scene fills whatever the panel and a replay's strip leave. */
-main { display: grid; grid-template: minmax(0, 1fr) auto / minmax(0, 1fr) clamp(23rem, 31vw, 34rem); height: 100dvh; }
+main { --panel-width: clamp(23rem, 31vw, 34rem); display: grid; grid-template: minmax(0, 1fr) auto / minmax(0, 1fr) var(--panel-width); height: 100dvh; }
 .stage { position: relative; }
 canvas { position: absolute; inset: 0; width: 100%; height: 100%; touch-action: none; }
 canvas:focus-visible { outline-offset: -4px; }
 .stage .alert { position: absolute; inset: 1rem 1rem auto; }
 
+/* A chart mustn't move under a pointer. So nothing in the panel changes its size with what it says,
+   apart from the tries, which only grow into spare room. A scrollbar takes the right margin. */
 aside {
   grid-area: 1 / 2 / 3;
   display: flex;
   flex-direction: column;
   gap: 0.85rem;
-  padding: 1.1rem 1.25rem;
-  overflow-y: auto;
+  padding: 1.1rem 0 1.1rem 1.25rem;
+  overflow: hidden auto;
+  overflow-anchor: none;
   background: var(--panel);
   border-left: 1px solid #5b4126;
 }
-aside > * { flex: none; }
+aside > * { flex: none; width: calc(var(--panel-width) - 2.5rem - 1px); }
+#brief, figcaption > * { white-space: nowrap; }
+#brief, figcaption h2 { overflow: hidden; text-overflow: ellipsis; }
 aside > p { margin: 0; }
 .hint { margin-top: auto; }
+/* The hint borrows the room that's kept for the first row. */
+.no-tries + .hint { margin-top: 0; translate: 0 -6rem; }
 h1 { font-size: 1.35rem; font-weight: 500; color: #f7e6c8; }
+.actions { flex-wrap: nowrap; }
 .actions .primary { flex: 1; }
 
 /* The others make room for Undropped, since a second line would push the newest row out of sight. */
-.actions:has(#undropped) button:not(.icon) { padding-inline: 0.35rem; }
+.actions:has(#undropped) button:not(.icon) { padding-inline: 0.35rem; font-size: 0.875rem; }
 .actions:has(#undropped) button:not(.icon) svg { display: none; }
 
 .cups [role=tablist] { display: grid; grid-template-columns: repeat(6, 1fr); gap: 0; margin: 0; }
@@ -48,7 +56,7 @@ h1 { font-size: 1.35rem; font-weight: 500; color: #f7e6c8; }
 .stars { color: var(--weight); }
 
 /* There's always room for the button, so that a first catch doesn't move the chart under a stroke. */
-.goals { display: flex; justify-content: space-between; align-items: center; gap: 0.75rem; min-height: 2lh; margin-bottom: -0.5rem; }
+.goals { display: flex; justify-content: space-between; align-items: center; gap: 0.75rem; height: 2lh; margin-bottom: -0.5rem; }
 .goals p { text-wrap: balance; }
 .goals button { flex: none; }
 
@@ -75,7 +83,7 @@ h1 { font-size: 1.35rem; font-weight: 500; color: #f7e6c8; }
 
 /* Charts */
 figure { margin: 0; }
-figcaption { display: flex; justify-content: space-between; align-items: baseline; margin: 0 0 0.2rem; font-variant-numeric: tabular-nums; }
+figcaption { display: flex; justify-content: space-between; align-items: baseline; margin: 0 0 0.2rem; font-size: 0.875rem; font-variant-numeric: tabular-nums; }
 figcaption h2 { margin: 0; font: 600 0.875rem var(--font-sans); }
 .magnet { color: var(--magnet); }
 figure svg { display: block; width: 100%; user-select: none; }
@@ -106,7 +114,8 @@ span.height { text-decoration: underline dashed; text-underline-offset: 3px; }
 .caught { color: #8fe0a4; }
 .shattered { color: var(--harm); }
 .bottomed { color: #c3a6ff; }
-aside > .tries { flex: 0 1 auto; min-height: 7.5rem; max-height: 22rem; --row-background: var(--panel); }
+aside > :is(.tries, .no-tries) { min-height: 7.5rem; }
+aside > .tries { flex: 0 1 auto; max-height: 22rem; --row-background: var(--panel); }
 .tries :is(td, th) { padding: 0.1rem 0.25rem; }
 .tries tr:has([aria-current=true]) { --row-background: #3d2a1a; }
 .tries tr:has([aria-current=true]) td:first-child { box-shadow: inset 3px 0 var(--weight); }
@@ -141,7 +150,10 @@ aside > .tries { flex: 0 1 auto; min-height: 7.5rem; max-height: 22rem; --row-ba
 /* On a tall screen the scene stays in sight, and the panel scrolls under it. */
 @media (max-aspect-ratio: 1) {
   main { grid-template: 50dvh auto minmax(0, 1fr) / minmax(0, 1fr); }
-  aside { grid-area: 3 / 1; padding: 0.75rem max(0.75rem, 50vw - 17rem); border-left: 0; }
+  /* While a chart is held, it's the scene that makes way for a replay's strip. */
+  main.held { grid-template-rows: minmax(0, 1fr) auto var(--panel-height); }
+  aside { grid-area: 3 / 1; padding: 0.75rem max(0.75rem, 50vw - 17rem); border-left: 0; scrollbar-gutter: stable; }
+  aside > * { width: auto; }
   hgroup { order: 1; }
   .activity, .charge, .verdict { font-size: 0.75rem; }
   .verdict { top: 2.5rem; padding: 0.3rem 0.8rem; }

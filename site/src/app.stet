@@ -8,6 +8,7 @@ import ./game/bench { Bench }
 import ./game/logbook { Logbook }
 import ./panel/buttons
 import ./panel/caption { Caption }
+import ./panel/chart
 import ./panel/legend { Legend }
 import ./panel/panel { Panel }
 import ./panel/replay_bar { ReplayBar }
@@ -97,6 +98,8 @@ view Page() {
   // A tooltip that's showing takes Escape's press for itself, so its release closes a replay too.
   <main
     class="dark"
+    class.held={chart.is_held}
+    style.--panel-height="{chart.panel_height}px"
     on.mount={presses.stop_strays()}
     on.keydown={buttons.press_key(event)}
     on.keyup.escape={session.close_replay()}

@@ -6,12 +6,12 @@ const soon = 500ms
 const near = 10.0
 
 // The place is in the window's pixels.
-data Press { button: Element?, x: F64, y: F64, is_stray: Bool }
+data Press { button: Element?, x: F64, y: F64, is_on_chart: Bool, is_stray: Bool }
 
 // The time is when it was let go, since that's when a button acts.
 data ButtonPress { button: Element, x: F64, y: F64, time: MonotonicTime }
 
-var latest = Press { button: none, x: 0.0, y: 0.0, is_stray: false }
+var latest = Press { button: none, x: 0.0, y: 0.0, is_on_chart: false, is_stray: false }
 var recent = List<ButtonPress>()
 
 pub fn stop_strays() {
@@ -31,7 +31,8 @@ fn begin(event: browser.PointerEvent) {
   @recent.retain(earlier => now - earlier.time <= soon)
   nearby = @recent.filter(earlier => (x - earlier.x).hypot(y - earlier.y) <= near)
   is_stray = nearby.any(earlier => not earlier.button.is_same_node(button))
-  @latest = Press { button, x, y, is_stray }
+  is_on_chart = event.target_element?.closest("figure svg") is not none
+  @latest = Press { button, x, y, is_on_chart, is_stray }
   stop_if_stray(event)
 }
 
@@ -45,6 +46,9 @@ fn finish(event: Event) {
 fn click(event: browser.PointerEvent) {
   is_by_key = event.detail == 0
   if is_by_key { return }
+
+  // The page may move as a chart is let go, and a tap's click goes to whatever is there by then.
+  if @latest.is_on_chart { @latest.is_stray = true }
   finish(event)
   stop_if_stray(event)
 }

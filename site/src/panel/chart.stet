@@ -1,4 +1,5 @@
 // What the two charts share: their frame, and six seconds running from left to right.
+import page
 import ../game/attempt { release_tick, splash_tick }
 import ../game/cups { ballast_tick }
 import ../rules/plan { tick_count, ticks_per_second }
@@ -12,6 +13,22 @@ pub const top = 18
 pub const bottom = 138
 
 pub fn x_of(tick: Int) -> Int { left + tick }
+
+// The pointers that are down on either chart, by their ids.
+var holders = Set<Int>()
+
+pub live is_held = @holders.size > 0
+
+// The panel's height in pixels, which it keeps while a chart is held.
+pub var panel_height = 0.0
+
+pub fn hold(event: PointerEvent) {
+  if event.button != 0 { return }
+  @panel_height = page.rect("aside")?.height else panic("a chart is in the panel")
+  @holders.add(event.id)
+}
+
+pub fn let_go(event: PointerEvent) { @holders.swap_remove(event.id) }
 
 pub view Timeline() {
   <rect class="plot" x={left} y={top} width={tick_count} height={bottom - top}/>

@@ -39,9 +39,15 @@ pub view ForceChart() {
   live recent = session.tries[max(session.tries.size - faded_traces, 0)..].list()
 
   fn press(event: PointerEvent) {
+    chart.hold(event)
     if event.button != 0 or not session.is_replaying { return }
     @holder = event.id
     session.go_to(moment_under(event))
+  }
+
+  fn lift(event: PointerEvent) {
+    chart.let_go(event)
+    if @holder == event.id { @holder = none }
   }
 
   <figure>
@@ -60,8 +66,8 @@ pub view ForceChart() {
       aria-valuetext={session.readout.map(words.spoken)}
       on.pointerdown={press(event)}
       on.pointermove={if @holder == event.id { session.go_to(moment_under(event)) }}
-      on.pointerup={if @holder == event.id { @holder = none }}
-      on.pointercancel={if @holder == event.id { @holder = none }}
+      on.pointerup={lift(event)}
+      on.pointercancel={lift(event)}
       on.keydown.left.prevent={session.go_by(-1)}
       on.keydown.right.prevent={session.go_by(1)}
       on.keydown.home.prevent={session.go_to(0)}

@@ -32,6 +32,16 @@ pub view MagnetChart() {
     @cursor = mark.slot
   }
 
+  fn press(event: PointerEvent) {
+    chart.hold(event)
+    if event.button == 0 { draw_to(event) }
+  }
+
+  fn lift(event: PointerEvent) {
+    chart.let_go(event)
+    _ = @pens.swap_remove(event.id)
+  }
+
   fn nudge(change: Int) {
     mark = Mark {
       slot: @cursor,
@@ -61,10 +71,10 @@ pub view MagnetChart() {
       aria-valuemax={full_strength}
       aria-valuenow={session.drawing.strengths[@cursor]}
       aria-valuetext="{session.drawing.strengths[@cursor]} at {as_seconds(@cursor * ticks_per_slot)}"
-      on.pointerdown={if event.button == 0 { draw_to(event) }}
+      on.pointerdown={press(event)}
       on.pointermove={if @pens.get(event.id) is some(pen) { draw_to(event, from: pen) }}
-      on.pointerup={_ = @pens.swap_remove(event.id)}
-      on.pointercancel={_ = @pens.swap_remove(event.id)}
+      on.pointerup={lift(event)}
+      on.pointercancel={lift(event)}
       on.keydown.left.prevent={@cursor = max(@cursor - 1, 0)}
       on.keydown.right.prevent={@cursor = min(@cursor + 1, slot_count - 1)}
       on.keydown.up.prevent={nudge(1)}

@@ -20,7 +20,7 @@ pub view Panel() {
     <Buttons/>
     <ForceChart/>
     if session.tries.is_empty() {
-      <p class="muted">"Each try will leave its trace here."</p>
+      <p class="no-tries muted">"Each try will leave its trace here."</p>
     } else {
       <Tries/>
     }

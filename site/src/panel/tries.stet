@@ -4,6 +4,7 @@ import icons { Icon }
 import extra/data_table { column }
 import ../rules/trace { Verdict }
 import ../session
+import ./chart
 import ./words
 
 data Row { number: Int, verdict: Verdict, is_stirred: Bool, peak: Int, spent: Int }
@@ -59,7 +60,9 @@ view RowButtons(number: Int) {
         disabled={session.is_dropping}
         on.click={
           session.open_replay(number)
-          Window.focus("force")
+
+          // Taking the focus scrolls the chart into sight.
+          if not chart.is_held { Window.focus("force") }
         }
       >
         "Replay"
