@@ -1978,3 +1978,48 @@ test "while a chart is held, neither moves, whatever comes or goes around them" 
   expect is_replaying(tab)
   expect_charts_to_stay(tab, chart, ["escape", "w"])
 }
+
+// ## Several keys at once
+
+// The magnet is off and the platform stays up, so nothing in the oil hides the rod or moves it.
+fn open_to_stir() -> BrowserTab {
+  tab = open_world()
+  set_bars(tab, 1, 36, 0)
+  wait(1s)
+  tab.focus(css("canvas"))
+  tab
+}
+
+fn is_rod_seen(tab: BrowserTab, x: Int, y: Int) -> Bool {
+  look_after(tab, 67ms)
+  is_rod_at(tab, F32(x), F32(y))
+}
+
+test "the rod stays in until the last arrow key is let go, whatever other keys do" {
+  set_time_limit(30m)
+  (first, last) = each(("up", "left"), ("left", "up"))
+  tab = open_to_stir()
+  for key in ["left", "up"] { tab.key_down(key) }
+  tab.key_up(first)
+  expect is_rod_seen(tab, 26, 18)
+  tab.press("s")
+  expect tab.attribute("Sound", "aria-pressed") == "true" and is_rod_seen(tab, 26, 18)
+  tab.key_up(last)
+  expect not is_rod_seen(tab, 26, 18)
+}
+
+test "no arrow key counts as held once the bath has lost the focus" {
+  set_time_limit(30m)
+  tab = open_to_stir()
+  tab.key_down("left")
+  tab.press("tab")
+  expect not is_rod_seen(tab, 26, 16)
+  tab.key_up("left")
+  tab.focus(css("canvas"))
+  tab.key_down("right")
+  expect is_rod_seen(tab, 28, 16)
+  tab.key_up("right")
+  expect not is_rod_seen(tab, 28, 16)
+  drop_steady(tab, 7)
+  expect finished_row(tab) == "Caught, 1.81×, 2,520"
+}
