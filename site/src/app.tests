@@ -2023,3 +2023,47 @@ test "no arrow key counts as held once the bath has lost the focus" {
   drop_steady(tab, 7)
   expect finished_row(tab) == "Caught, 1.81×, 2,520"
 }
+
+table stride(key: Str) -> (Int, Int) {
+  "left"  => (-2, 0)
+  "right" => (2, 0)
+  "up"    => (0, 2)
+  "down"  => (0, -2)
+  else    => (0, 0)
+}
+
+// The steps are seeded and not generated, because each case needs a real browser.
+test "however keys and the focus come and go, the rod is in just while the bath holds an arrow" {
+  set_time_limit(30m)
+  tab = open_to_stir()
+  var rng = random.new(4), down = Set<Text>(), held = Set<Text>(), x = 28, y = 16
+  var seen = Set<Int>(), stale_repeats = 0
+  for step in 0..30 {
+    key = ["left", "right", "up", "down", "x"][rng.below(5)]
+    var is_push = false
+    if step % 8 == 7 {
+      tab.focus("Sound")
+      tab.focus(css("canvas"))
+      held = Set()
+    } else if not down.has(key) {
+      tab.key_down(key)
+      down.add(key)
+      if key != "x" { held.add(key) }
+      is_push = true
+    } else if rng.below(3) == 0 {
+      tab.key_repeat(key)
+      is_push = held.has(key)
+      if key != "x" and not is_push { stale_repeats += 1 }
+    } else {
+      tab.key_up(key)
+      down.swap_remove(key)
+      held.swap_remove(key)
+    }
+
+    if is_push { (x, y) = (x + stride(key).0, y + stride(key).1) }
+    expect (step, is_rod_seen(tab, x, y)) == (step, held.size > 0)
+    seen.add(held.size)
+  }
+
+  expect seen.has(0) and seen.has(2) and stale_repeats > 0
+}
