@@ -114,12 +114,12 @@ view Page() {
         on.pointermove={stirring.drag(event)}
         on.pointerup={stirring.lift(event)}
         on.pointercancel={stirring.lift(event)}
-        on.keydown.left.prevent={stirring.push(-1.0, 0.0)}
-        on.keydown.right.prevent={stirring.push(1.0, 0.0)}
-        on.keydown.up.prevent={stirring.push(0.0, 1.0)}
-        on.keydown.down.prevent={stirring.push(0.0, -1.0)}
-        on.keyup={stirring.release_key()}
-        on.blur={stirring.release_key()}
+        on.keydown.left.prevent={stirring.push(event, -1.0, 0.0)}
+        on.keydown.right.prevent={stirring.push(event, 1.0, 0.0)}
+        on.keydown.up.prevent={stirring.push(event, 0.0, 1.0)}
+        on.keydown.down.prevent={stirring.push(event, 0.0, -1.0)}
+        on.keyup={stirring.release_key(event)}
+        on.blur={stirring.release_keys()}
       ></canvas>
       if @has_gpu == false { <p class="alert">"This page needs WebGPU."</p> } else { <Caption/> }
       <Legend/>

@@ -2067,3 +2067,17 @@ test "however keys and the focus come and go, the rod is in just while the bath 
 
   expect seen.has(0) and seen.has(2) and stale_repeats > 0
 }
+
+test "the rod leaves with the window's focus, but a pointer keeps it when only the bath's goes" {
+  set_time_limit(30m)
+  tab = open_to_stir()
+  tab.key_down("left")
+  (left, top) = on_canvas(tab, vec2(40, 10))
+  tab.point_at(css("canvas"), left, top)
+  tab.pointer_down()
+  tab.press("tab")
+  expect is_rod_seen(tab, 40, 10)
+  tab.hide()
+  tab.show()
+  expect not is_rod_seen(tab, 40, 10)
+}
