@@ -2081,3 +2081,55 @@ test "the rod leaves with the window's focus, but a pointer keeps it when only t
   tab.show()
   expect not is_rod_seen(tab, 40, 10)
 }
+
+// ## Small windows
+
+fn is_inside(box: BoundingBox, frame: BoundingBox) -> Bool {
+  is_within(Spot { x: box.x + 0.5, y: box.y + 0.5 }, frame)
+    and is_within(Spot { x: box.x + box.width - 0.5, y: box.y + box.height - 0.5 }, frame)
+}
+
+// The charts are in the panel, which cuts them off, so words that stay off it cover neither.
+fn expect_scene_in_sight(tab: BrowserTab, width: Int, height: Int) {
+  size = "{width} by {height}"
+  (bath, canvas) = (bath_box(tab), tab.bounding_box(css("canvas")))
+  expect (size, bath.width >= 100.0) == (size, true)
+  expect is_inside(bath, canvas) and is_in_window(canvas, width, height)
+  others = tab.bounding_boxes(css("aside, .replay"))
+  expect not others.any(other => other.overlaps(canvas))
+
+  words = css(".charge, .activity, .verdict, .legend span")
+  boxes = tab.bounding_boxes(words)
+  expect boxes.size >= 5 and not tab.overflows_horizontally(words)
+  for box in boxes {
+    is_clear = not box.overlaps(bath) and boxes.count(other => other.overlaps(box)) == 1
+    expect (size, box, is_inside(box, canvas) and is_clear) == (size, box, true)
+  }
+}
+
+test "in a small, wide window the bath, the battery, the tour's line and the key are all whole" {
+  set_time_limit(30m)
+  (width, height) = each((412, 380), (393, 360), (360, 320), (568, 320))
+  tab = open_window(width, height)
+  wait(200ms)
+  expect tab.is_visible("Playing by itself. Draw to take over.")
+  expect_scene_in_sight(tab, width, height)
+}
+
+test "in the smallest window a try can be drawn, dropped and replayed" {
+  set_time_limit(30m)
+  tab = open_window(360, 320)
+  replay_steady(tab, 20, "Shattered, 2.66×, 2,640")
+  expect_scene_in_sight(tab, 360, 320)
+  for label in ["Pause", "Quarter speed", "Full speed", "Go to the peak", "One tick back"] {
+    tab.click(label)
+  }
+
+  expect moment_shown(tab) == 131
+  press_chart_at(tab, 60.0)
+  tab.click("One tick forward")
+  set_bars(tab, 1, 36, 5)
+  expect moment_shown(tab) == 61 and bars_shown(tab) == List.filled(36, 5)
+  tab.click("Close")
+  expect not is_replaying(tab)
+}
