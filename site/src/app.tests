@@ -2133,3 +2133,41 @@ test "in the smallest window a try can be drawn, dropped and replayed" {
   tab.click("Close")
   expect not is_replaying(tab)
 }
+
+// These are the least size, and those on each side of where the layout changes.
+fn expect_scene_in_sight_in_any_window(tab: BrowserTab) {
+  for width in [360, 559, 560, 703, 728, 1920] {
+    for height in [320, 448, 527, 528] {
+      tab.resize(width, height)
+      expect_scene_in_sight(tab, width, height)
+      expect not tab.overflows_horizontally(css("html, aside, .actions button"))
+      if tab.count(css(".replay")) == 0 { continue }
+      strip = tab.bounding_box(css(".replay"))
+      parts = tab.bounding_boxes(css(".replay button, #readout div"))
+      expect is_in_window(strip, width, height) and parts.all(part => is_inside(part, strip))
+    }
+  }
+
+  tab.resize(360, 320)
+}
+
+// A touch screen has larger text and buttons.
+test "the bath and the words over it are in sight in any window, whatever is going on" {
+  set_time_limit(30m)
+  tab = open_window(360, 320, each(Tool.mouse, Tool.finger))
+  set_bars(tab, 1, 36, 3)
+  tab.click("Watch")
+  expect_scene_in_sight_in_any_window(tab)
+
+  drop_steady(tab, 20)
+  play_into_bar(tab, 2)
+  stir_for(tab, 100ms)
+  wait_for_verdict(tab)
+  expect tab.texts(css(".verdict p")) == [stirred_words]
+  expect_scene_in_sight_in_any_window(tab)
+
+  tab.click("Replay try 1")
+  tab.press("end")
+  expect tab.count(css(".activity, .verdict")) == 2
+  expect_scene_in_sight_in_any_window(tab)
+}
