@@ -24,17 +24,18 @@ canvas:focus-visible { outline-offset: -4px; }
 /* A chart mustn't move under a pointer. So nothing in the panel changes its size with what it says,
    apart from the tries, which only grow into spare room. A scrollbar takes the right margin. */
 aside {
+  --inner-width: calc(var(--panel-width) - 2.5rem - 1px);
   grid-area: 1 / 2 / 3;
   display: flex;
   flex-direction: column;
   gap: 0.85rem;
   padding: 1.1rem 0 1.1rem 1.25rem;
-  overflow: hidden auto;
+  overflow-y: auto;
   overflow-anchor: none;
   background: var(--panel);
   border-left: 1px solid #5b4126;
 }
-aside > * { flex: none; width: calc(var(--panel-width) - 2.5rem - 1px); }
+aside > * { flex: none; max-width: var(--inner-width); }
 #brief, figcaption > * { white-space: nowrap; }
 #brief, figcaption h2 { overflow: hidden; text-overflow: ellipsis; }
 aside > p { margin: 0; }
@@ -115,7 +116,8 @@ span.height { text-decoration: underline dashed; text-underline-offset: 3px; }
 .shattered { color: var(--harm); }
 .bottomed { color: #c3a6ff; }
 aside > :is(.tries, .no-tries) { min-height: 7.5rem; }
-aside > .tries { flex: 0 1 auto; max-height: 22rem; --row-background: var(--panel); }
+/* The data table reaches ten pixels into each margin. */
+aside > .tries { flex: 0 1 auto; max-width: calc(var(--inner-width) + 20px); max-height: 22rem; margin-right: 0; --row-background: var(--panel); }
 .tries :is(td, th) { padding: 0.1rem 0.25rem; }
 .tries tr:has([aria-current=true]) { --row-background: #3d2a1a; }
 .tries tr:has([aria-current=true]) td:first-child { box-shadow: inset 3px 0 var(--weight); }
@@ -152,8 +154,7 @@ aside > .tries { flex: 0 1 auto; max-height: 22rem; --row-background: var(--pane
   main { grid-template: 50dvh auto minmax(0, 1fr) / minmax(0, 1fr); }
   /* While a chart is held, it's the scene that makes way for a replay's strip. */
   main.held { grid-template-rows: minmax(0, 1fr) auto var(--panel-height); }
-  aside { grid-area: 3 / 1; padding: 0.75rem max(0.75rem, 50vw - 17rem); border-left: 0; scrollbar-gutter: stable; }
-  aside > * { width: auto; }
+  aside { --inner-width: min(100vw - 1.5rem, 34rem); grid-area: 3 / 1; padding: 0.75rem 0 0.75rem calc(50vw - var(--inner-width) / 2); border-left: 0; }
   hgroup { order: 1; }
   .activity, .charge, .verdict { font-size: 0.75rem; }
   .verdict { top: 2.5rem; padding: 0.3rem 0.8rem; }
