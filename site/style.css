@@ -16,7 +16,7 @@ body { margin: 0; background: var(--panel); }
 
 /* The scene fills whatever the panel and a replay's strip leave. */
 main { --panel-width: clamp(23rem, 31vw, 34rem); display: grid; grid-template: minmax(0, 1fr) auto / minmax(0, 1fr) var(--panel-width); height: 100dvh; }
-.stage { position: relative; }
+.stage { position: relative; container: stage / size; }
 canvas { position: absolute; inset: 0; width: 100%; height: 100%; touch-action: none; }
 canvas:focus-visible { outline-offset: -4px; }
 .stage .alert { position: absolute; inset: 1rem 1rem auto; }
@@ -128,16 +128,16 @@ aside > .tries { flex: 0 1 auto; max-width: calc(var(--inner-width) + 20px); max
 .row-buttons button:not(.icon) { padding-inline: 0.35rem; font-size: 0.75rem; }
 .stirred { display: block; line-height: 1; }
 
-.activity, .charge, .legend, .verdict { position: absolute; margin: 0; background: #140b10dd; pointer-events: none; }
-.activity { right: 0.75rem; }
-.charge { left: 0.75rem; font-variant-numeric: tabular-nums; }
-.activity, .charge { top: 0.75rem; }
+.captions, .legend, .verdict { position: absolute; pointer-events: none; }
+.captions { inset: 0.75rem 0.75rem auto; display: flex; flex-wrap: wrap; justify-content: space-between; align-items: start; gap: 0.2rem; }
+.activity, .charge, .legend, .verdict { margin: 0; background: #140b10dd; }
+.charge { font-variant-numeric: tabular-nums; }
 .activity, .charge, .legend { padding: 0.2rem 0.8rem; border-radius: 1rem; color: #e8d7c3; }
 .verdict {
-  top: 3rem;
+  top: 2.25rem;
   left: 50%;
   translate: -50%;
-  width: min(27rem, 92%);
+  width: min(27rem, 92cqw);
   padding: 0.7rem 1.2rem;
   border: 1px solid #8a6531;
   border-radius: 0.6rem;
@@ -149,13 +149,47 @@ aside > .tries { flex: 0 1 auto; max-width: calc(var(--inner-width) + 20px); max
 .verdict p { margin: 0.2rem 0 0; }
 @keyframes appear { from { opacity: 0; } }
 
-/* On a tall screen the scene stays in sight, and the panel scrolls under it. */
-@media (max-aspect-ratio: 1) {
+/* On a tall or a narrow screen the scene stays in sight, and the panel scrolls under it. */
+@media (max-aspect-ratio: 1), (width < 35rem) {
   main { grid-template: 50dvh auto minmax(0, 1fr) / minmax(0, 1fr); }
   /* While a chart is held, it's the scene that makes way for a replay's strip. */
   main.held { grid-template-rows: minmax(0, 1fr) auto var(--panel-height); }
-  aside { --inner-width: min(100vw - 1.5rem, 34rem); grid-area: 3 / 1; padding: 0.75rem 0 0.75rem calc(50vw - var(--inner-width) / 2); border-left: 0; }
+  /* In a short window the charts are narrower, so that one fits the height of the panel. */
+  aside { --inner-width: min(100vw - 1.5rem, 34rem, 106dvh); grid-area: 3 / 1; padding: 0.75rem 0 0.75rem calc(50vw - var(--inner-width) / 2); border-left: 0; }
   hgroup { order: 1; }
-  .activity, .charge, .verdict { font-size: 0.75rem; }
-  .verdict { top: 2.5rem; padding: 0.3rem 0.8rem; }
+}
+
+/* If it's short too, a replay's strip goes beside the scene, which needs 161 by 143 pixels for a
+   bath that's 100 wide. */
+@media (width < 35rem) and (height < 33rem) {
+  main, main.held { grid-template: max(50dvh, 11rem) minmax(0, 1fr) / minmax(0, 1fr) auto; }
+  aside { grid-area: 2 / 1 / 3 / 3; }
+  .replay { width: 50vw; align-content: safe center; }
+}
+
+/* A strip that has little width and little height wraps, and has smaller buttons. */
+@media (width < 44rem) and (height < 33rem) {
+  .replay { padding: 0.2rem; overflow-y: auto; }
+  .replay .row { gap: 0.2rem; }
+  .replay button { height: 2rem; min-height: 0; font-size: 0.8rem; }
+  .replay button.icon { width: 2rem; min-width: 0; }
+  .replay .segmented button { height: 1.625rem; }
+  .replay dl { flex-wrap: wrap; justify-content: center; gap: 0 0.8em; font-size: 0.75rem; }
+}
+
+@media (max-aspect-ratio: 1), (width < 35rem), (height < 28rem) {
+  .captions { font-size: 0.75rem; }
+  .verdict { top: 1.75rem; padding: 0.3rem 0.8rem; }
+}
+
+/* In a small scene the words wrap and close up, to stay above and below the bath. */
+@container stage (width < 22.5rem) or (height < 17.5rem) {
+  .captions { inset: 0.2rem 0.2rem auto; font-size: 0.75rem; line-height: 1.2; }
+  .captions [role=status] { display: flex; flex-wrap: wrap; gap: 0.2rem; }
+  .activity, .charge, .verdict, .verdict.brief { padding: 0.1rem 0.5rem; border-radius: 0.6rem; }
+  .verdict { position: static; translate: none; width: auto; }
+  .verdict h2 { display: inline; margin-right: 0.4em; font-size: 0.9rem; line-height: 1; }
+  .verdict.brief h2 { margin: 0; }
+  .verdict p { display: inline; }
+  .legend { bottom: 1px; flex-wrap: wrap; justify-content: center; gap: 0 0.7em; width: max-content; max-width: 100%; padding: 0 0.4rem; font-size: 11px; line-height: 12px; }
 }

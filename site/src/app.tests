@@ -990,10 +990,7 @@ fn expect_key_in_sight(tab: BrowserTab, width: Int, height: Int) {
 
 fn expect_key_in_sight_in_any_window(tab: BrowserTab) {
   for width in [1920, 1280, 1024, 844, 667, 390, 360] {
-    for height in [1080, 800, 720, 568, 375] {
-      // No screen is small both ways.
-      if width + height > 900 { expect_key_in_sight(tab, width, height) }
-    }
+    for height in [1080, 800, 720, 568, 375] { expect_key_in_sight(tab, width, height) }
   }
 }
 

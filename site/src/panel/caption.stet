@@ -10,29 +10,31 @@ fn activity(bench: Bench) -> Text {
 }
 
 pub view Caption() {
-  <p class="charge">
-    "Battery " <b class="magnet">"{session.charge.with_commas()}"</b>
-  </p>
-  <div role="status">
-    if session.replay is some(open) {
-      <p class="activity">"Replaying try {open.row.number}"</p>
-      if open.is_at_end() {
-        <div class="verdict brief">
-          <h2 class={open.row.verdict.name}>{words.headline(open.row.verdict)}</h2>
+  <div class="captions">
+    <p class="charge">
+      "Battery " <b class="magnet">"{session.charge.with_commas()}"</b>
+    </p>
+    <div role="status">
+      if session.replay is some(open) {
+        <p class="activity">"Replaying try {open.row.number}"</p>
+        if open.is_at_end() {
+          <div class="verdict brief">
+            <h2 class={open.row.verdict.name}>{words.headline(open.row.verdict)}</h2>
+          </div>
+        }
+      } else if session.world.phase is :ended(verdict) and session.tries.last() is some(entry) {
+        <div class="verdict">
+          <h2 class={verdict.name}>
+            {words.headline(verdict)}
+            if verdict == :caught and not session.is_touring and not entry.is_stirred {
+              <span class="stars">" {words.as_stars(entry.cup.stars_for(entry.spent))}"</span>
+            }
+          </h2>
+          <p>{words.explanation(entry, session.is_touring)}</p>
         </div>
+      } else {
+        <p class="activity">{activity(session.world)}</p>
       }
-    } else if session.world.phase is :ended(verdict) and session.tries.last() is some(entry) {
-      <div class="verdict">
-        <h2 class={verdict.name}>
-          {words.headline(verdict)}
-          if verdict == :caught and not session.is_touring and not entry.is_stirred {
-            <span class="stars">" {words.as_stars(entry.cup.stars_for(entry.spent))}"</span>
-          }
-        </h2>
-        <p>{words.explanation(entry, session.is_touring)}</p>
-      </div>
-    } else {
-      <p class="activity">{activity(session.world)}</p>
-    }
+    </div>
   </div>
 }
