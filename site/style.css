@@ -37,7 +37,7 @@ aside {
 }
 aside > * { flex: none; max-width: var(--inner-width); }
 #brief, figcaption > * { white-space: nowrap; }
-#brief, figcaption h2 { overflow: hidden; text-overflow: ellipsis; }
+#brief, figcaption h2 { min-width: 0; overflow-x: clip; text-overflow: ellipsis; }
 aside > p { margin: 0; }
 .hint { margin-top: auto; }
 /* The hint borrows the room that's kept for the first row. */
