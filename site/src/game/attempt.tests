@@ -1,45 +1,44 @@
-fn played(cup: Cup, plan: Plan, is_rehearsal: Bool = false) -> Attempt {
-  var attempt = Attempt(cup, is_rehearsal), rig = Rig(start_height(cup))
-  while attempt.trace.verdict() is none { attempt.step(edit rig, plan) }
-  attempt
-}
+import ./playing { play, rehearsed }
 
 test "too soft a catch hits bottom" {
-  expect played(:canteen, Plan.steady(each(0, 2, 5))).trace.verdict() == :bottomed
+  expect play(:canteen, Plan.steady(each(0, 2, 5))).attempt().trace.verdict() == :bottomed
 }
 
 // These columns are still pushing hard enough to lift the platform again as it meets the stops.
 test "a platform that only grazes the stops has hit bottom" {
   (start, early, late, ticks) = each((12, 7, 9, 289), (5, 6, 10, 292))
-  attempt = played(:willow, Plan.through([(start, early), (27, early), (28, late), (35, late)]))
+  attempt =
+    play(:willow, Plan.through([(start, early), (27, early), (28, late), (35, late)])).attempt()
   expect attempt.trace.verdict() == :bottomed and attempt.ticks() == ticks
 }
 
 test "too stiff a catch breaks the cup" {
-  expect played(:canteen, Plan.steady(20)).trace.verdict() == :shattered
+  expect play(:canteen, Plan.steady(20)).attempt().trace.verdict() == :shattered
 }
 
 test "in between, the cup is caught, for exactly what the drawing costs" {
-  attempt = played(:canteen, Plan.steady(9))
+  attempt = play(:canteen, Plan.steady(9)).attempt()
   expect attempt.trace.verdict() == :caught
   expect attempt.battery.spent == 9 * 360
 }
 
 test "the magnet goes off when the battery runs flat, in a rehearsal too" {
-  samples = played(:canteen, Plan.steady(19), is_rehearsal: true).trace.samples
+  samples = rehearsed(:canteen, Plan.steady(19)).trace.samples
   expect samples[209..213].map(sample => sample.strength) == [19, 10, 0, 0]
   expect samples.all(sample => sample.platform == samples[0].platform)
 }
 
 test "the platform meets the oil when the chart says that it will" {
   cup = each(Cup.canteen, Cup.willow)
-  samples = played(cup, Plan.steady(0)).trace.samples
+  samples = play(cup, Plan.steady(0)).attempt().trace.samples
   expect samples.find_where(sample => sample.platform < 320_000) == splash_tick(cup)
 }
 
 test "ballast changes nothing until it lands, and then presses the platform down" {
-  (plain, loaded) =
-    (played(:canteen, Plan.steady(7)).trace, played(:imperial, Plan.steady(7)).trace)
+  (plain, loaded) = (
+    play(:canteen, Plan.steady(7)).attempt().trace,
+    play(:imperial, Plan.steady(7)).attempt().trace,
+  )
   expect loaded.samples[..240] == plain.samples[..240]
   expect loaded.samples[280].platform < plain.samples[280].platform - 5000
 }
@@ -58,15 +57,15 @@ fn thrifty_plan(cup: Cup) -> Plan {
 test "every cup can be caught for three stars" {
   set_time_limit(2m)
   cup = each(Cup.all)
-  attempt = played(cup, thrifty_plan(cup))
+  attempt = play(cup, thrifty_plan(cup)).attempt()
   expect attempt.trace.verdict() == :caught
   expect cup.stars_for(attempt.battery.spent) == 3
 }
 
 test "switching the magnet off doesn't kick the cup" {
-  samples = played(:canteen, Plan.through([(0, 9), (29, 9)])).trace.samples
+  samples = play(:canteen, Plan.through([(0, 9), (29, 9)])).attempt().trace.samples
   expect samples[300..320].all(sample => sample.force <= samples[299].force)
-  expect played(:kintsugi, Plan.steady(9)).trace.verdict() == :bottomed
+  expect play(:kintsugi, Plan.steady(9)).attempt().trace.verdict() == :bottomed
 }
 
 test "a bar stops following the chart as soon as it's lit, in a rehearsal too" {
@@ -85,7 +84,7 @@ test "a bar stops following the chart as soon as it's lit, in a rehearsal too" {
 // under the saucer passes on 9% of a change each tick, and that's undone here.
 test "the forces in a trace account for how the platform slowed down" {
   (cup, strength) = each((Cup.canteen, 9), (Cup.celadon, 5), (Cup.imperial, 9))
-  samples = played(cup, Plan.steady(strength)).trace.samples
+  samples = play(cup, Plan.steady(strength)).attempt().trace.samples
   expect samples.size == 360
   var speed = 0.0
   for tick in release_tick..359 {

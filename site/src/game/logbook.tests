@@ -1,13 +1,13 @@
 import random
 import ../physics/iron { Vec }
-import ../rules/bath { Bath }
 import ../rules/plan { Mark }
 import ./bench { Bench }
+import ./playing { play }
 
 test "a long session forgets its oldest tries, and goes on counting" {
-  var log = Logbook(), bench = Bench(:canteen, Plan.steady(20))
-  while bench.phase is :running { bench.step() }
-  for _ in 0..70 { log.add(bench.attempt) }
+  var log = Logbook()
+  played = play(:canteen, Plan.steady(20))
+  for _ in 0..70 { log.add(played.attempt()) }
   expect log.entries.map(entry => entry.number) == List.filled_by(60, k => k + 11)
 }
 
@@ -19,29 +19,27 @@ test "whatever is drawn during a try, its entry has the bars that it met, and th
   // Wild strokes mostly shatter the cup, faint ones hit bottom, and even ones catch it or run flat.
   (weakest, choices) = each((4, 11), (0, 4), (7, 2))
   cup = Cup.all[seed % Cup.all.size]
-  var rng = random.new(seed), bench = Bench(cup, Plan.steady(8)), met = List<Int>()
-  while bench.phase is :running {
+  var rng = random.new(seed)
+  played = play(cup, Plan.steady(8), hand: (edit bench) => {
     if rng.below(3) == 0 {
       ends =
         List.filled_by(2, _ => Mark { slot: rng.below(36), strength: weakest + rng.below(choices) })
       bench.plan.draw(ends[0], ends[1])
     }
 
-    // The playhead enters the first bar as it sets off, and each other one as it reaches its edge.
-    if met.is_empty() { met.push(bench.plan.strengths[0]) }
-    bench.step()
-    if bench.attempt.ticks() == 10 * met.size < 360 { met.push(bench.plan.strengths[met.size]) }
-  }
+    none
+  })
 
-  var log = Logbook()
-  log.add(bench.attempt)
-  entry = log.entries[0]
-
-  var again = Bench(cup, entry.plan)
-  while again.phase is :running { again.step() }
+  entry = played.row()
+  again = play(cup, entry.plan).bench()
   expect again.attempt.trace == entry.trace
   expect again.fresh_verdict() == entry.verdict and again.attempt.battery.spent == entry.spent
-  expect entry.plan.strengths == met + bench.plan.strengths[met.size..]
+
+  // The playhead enters the first bar in its first tick, and each other one as it reaches its edge.
+  // Those that it never reaches are kept as they stood at the end.
+  met_at = List.filled_by(36, slot => (10 * slot).clamp(1, entry.trace.samples.size))
+  expect entry.plan.strengths
+    == List.filled_by(36, slot => played.moments[met_at[slot]].plan.strengths[slot])
 }
 
 // The rod is held from the mixing into the try, is taken out, and then sweeps across the bath.
@@ -51,19 +49,14 @@ fn pointer_at(tick: Int) -> Vec? {
 
 test "a row of the player's keeps each moment of its try, with the rod as it was" {
   set_time_limit(2m)
-  var bench = Bench(:canteen, Plan.steady(20)), log = Logbook(), tick = 0
-  var seen = List<(Bath, Vec?, F64)>()
-  bench.drop_for_player()
-  while bench.phase is not :ended(_) {
-    bench.step(pointer_at(tick))
+  var tick = -1
+  played = play(:canteen, Plan.steady(20), is_players: true, hand: (edit _) => {
     tick += 1
-    if bench.phase is :running | :ended(_) {
-      seen.push((bench.rig.bath, bench.rod, bench.rig.felt))
-    }
-  }
+    pointer_at(tick)
+  })
 
-  log.add(bench.attempt)
-  row = log.entries[0]
+  row = played.row()
+  seen = played.moments.map(bench => (bench.rig.bath, bench.rod, bench.rig.felt))
   expect seen.size == row.trace.samples.size + 1 and seen[0].1 is not none
   expect row.stills.map(kept => (kept.bath(), kept.rod, kept.felt)) == seen
 }

@@ -1,5 +1,4 @@
-import ../physics/rig { Rig }
-import ./attempt { start_height }
+import ./playing { play, rehearsed }
 
 test "a wasteful catch doesn't take away the stars of a thrifty one" {
   var records = Records {}
@@ -12,24 +11,20 @@ test "a wasteful catch doesn't take away the stars of a thrifty one" {
   expect records.stars(:willow) == 0
 }
 
-fn played(take attempt: Attempt, strength: Int, ticks: Int = 360) -> Attempt {
-  var rig = Rig(start_height(attempt.cup))
-  while attempt.trace.verdict() is none and attempt.ticks() < ticks {
-    attempt.step(edit rig, Plan.steady(strength))
-  }
-
-  attempt
-}
-
 test "stars come from the player's own catch, and from nothing short of it" {
   var records = Records()
-  records.note(played(Attempt(:canteen), 7))
-  records.note(played(Attempt(:canteen, is_rehearsal: true), 7))
-  for strength in [0, 20] { records.note(played(Attempt.by_player(:canteen), strength)) }
-  records.note(played(Attempt.by_player(:canteen), 7, ticks: 359))
+  sevens = Plan.steady(7)
+  records.note(play(:canteen, sevens).attempt())
+  records.note(rehearsed(:canteen, sevens))
+  for strength in [0, 20] {
+    records.note(play(:canteen, Plan.steady(strength), is_players: true).attempt())
+  }
+
+  caught = play(:canteen, sevens, is_players: true)
+  records.note(caught.moments[359].attempt)
   expect records == Records()
 
-  records.note(played(Attempt.by_player(:canteen), 7))
+  records.note(caught.attempt())
   expect json.encode(records)
     == `{"least_spent":{"canteen":2520},"drawings":{"canteen":[` + "7,".repeat(35) + "7]}}"
   expect Cup.all.map(cup => records.stars(cup)) == [2, 0, 0, 0, 0, 0]

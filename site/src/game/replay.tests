@@ -1,29 +1,10 @@
 import random
 import vectors { vec2 }
 import ../physics/iron { Vec }
-import ../physics/rig { Rig, center_of, in_diameters }
+import ../physics/rig { center_of, in_diameters }
 import ../rules/plan { Plan }
-import ./bench { Bench }
 import ./cups { Cup }
-import ./logbook { Logbook }
-
-// Drops a steady drawing, and opens its row's replay. Also returns the bench as it was at each
-// moment.
-fn replayed(cup: Cup, strength: Strength) -> (Replay, List<Seen>) {
-  var bench = Bench(cup, Plan.steady(strength)), log = Logbook(), seen = List<Seen>()
-  bench.drop_for_player()
-  while bench.phase is not :ended(_) {
-    bench.step()
-    if bench.phase is :running | :ended(_) {
-      seen.push(Seen { rig: bench.rig, charge: bench.attempt.battery.charge })
-    }
-  }
-
-  log.add(bench.attempt)
-  (Replay.of(log.entries[0]) else panic("the row has no stills"), seen)
-}
-
-data Seen { rig: Rig, charge: Int }
+import ./playing { play }
 
 // The force, the magnet, the height, the beads that bear weight and the battery.
 fn figures_at(edit shown: Replay, moment: Int) -> List<Int> {
@@ -34,7 +15,7 @@ fn figures_at(edit shown: Replay, moment: Int) -> List<Int> {
 
 test "a replay plays a moment a tick, or one in four, and pauses at the last" {
   set_time_limit(2m)
-  var shown = replayed(:canteen, 20).0
+  var shown = play(:canteen, Plan.steady(20), is_players: true).replay()
   for _ in 0..131 { shown.step() }
   expect shown.moment == 131 and shown.is_playing
   for _ in 0..5 { shown.step() }
@@ -61,7 +42,7 @@ fn play_for(edit shown: Replay, ticks: Size) -> List<(Int, Int)> {
 
 test "between two moments, a pause goes back to the last, and full speed goes on to the next" {
   set_time_limit(2m)
-  var shown = replayed(:canteen, 20).0
+  var shown = play(:canteen, Plan.steady(20), is_players: true).replay()
   shown.set_slow(true)
   shown.go_to(110)
   expect play_for(edit shown, 2) == [(110, 1), (110, 2)]
@@ -84,7 +65,7 @@ test "between two moments, a pause goes back to the last, and full speed goes on
 
 test "a shattered cup's figures, at its first and last moments and beyond them" {
   set_time_limit(2m)
-  var shown = replayed(:canteen, 20).0
+  var shown = play(:canteen, Plan.steady(20), is_players: true).replay()
   expect [132, 133].all(moment => figures_at(edit shown, moment) == [266, 20, 159, 294, 1360])
   expect figures_at(edit shown, 120) == [54, 20, 173, 157, 1600]
   expect [0, -1].all(moment => figures_at(edit shown, moment) == [100, 0, 240, 0, 4000])
@@ -92,7 +73,7 @@ test "a shattered cup's figures, at its first and last moments and beyond them" 
 
 test "the peak is the first of two equal moments, and a battery runs flat when it did" {
   set_time_limit(2m)
-  var shown = replayed(:canteen, 12).0
+  var shown = play(:canteen, Plan.steady(12), is_players: true).replay()
   expect shown.peak_moment() == 159
   expect [159, 160].map(moment => figures_at(edit shown, moment)[0]) == [256, 256]
   [_, strength, height, _, charge] = figures_at(edit shown, 159) else panic("there are five")
@@ -108,7 +89,7 @@ fn places_in(bath: Bath) -> List<Vec> {
 
 test "the bead that moves farthest from moment 9 to 10 goes in four equal steps along one line" {
   set_time_limit(2m)
-  var shown = replayed(:canteen, 20).0
+  var shown = play(:canteen, Plan.steady(20), is_players: true).replay()
   shown.set_slow(true)
   shown.go_to(9)
   var pictures: List<List<Vec>> = [places_in(shown.bath())]
@@ -129,8 +110,8 @@ test "the bead that moves farthest from moment 9 to 10 goes in four equal steps 
 test "however a moment is reached, it has the try's own beads, gauge and battery" {
   set_time_limit(5m)
   (cup, strength) = each((Cup.imperial, 8), (Cup.celadon, 4), (Cup.kintsugi, 0))
-  (opened, seen) = replayed(cup, strength)
-  var shown = opened, rng = random.new(strength)
+  played = play(cup, Plan.steady(strength), is_players: true)
+  var shown = played.replay(), rng = random.new(strength)
   for _ in 0..500 {
     match rng.below(6) {
       0 => shown.go_to(rng.below(400) - 20)
@@ -139,14 +120,14 @@ test "however a moment is reached, it has the try's own beads, gauge and battery
       else => for _ in 0..rng.below(40) { shown.step() }
     }
 
-    was = seen[shown.moment]
+    was = played.moments[shown.moment]
     expect shown.still().bath() == was.rig.bath and shown.still().felt == was.rig.felt
-    expect shown.charge() == was.charge
+    expect shown.charge() == was.attempt.battery.charge
     if not shown.is_playing { expect shown.bath() == was.rig.bath }
     if shown.is_at_end() { continue }
 
     // Everything is on its own way to the next moment, to a ten-thousandth of a bead each way.
-    (from, to) = (places_in(was.rig.bath), places_in(seen[shown.moment + 1].rig.bath))
+    (from, to) = (places_in(was.rig.bath), places_in(played.moments[shown.moment + 1].rig.bath))
     for k, at in places_in(shown.bath()) {
       expect (at - from[k].mix(to[k], F64(shown.quarters) / 4.0)).length() < 0.00015
     }
@@ -154,8 +135,5 @@ test "however a moment is reached, it has the try's own beads, gauge and battery
 }
 
 test "a row of the tour's can't be replayed" {
-  var bench = Bench(:canteen, Plan.steady(20)), log = Logbook()
-  while bench.phase is :running { bench.step() }
-  log.add(bench.attempt)
-  expect Replay.of(log.entries[0]) is none
+  expect Replay.of(play(:canteen, Plan.steady(20)).row()) is none
 }

@@ -1,31 +1,23 @@
-import ../game/bench { Bench }
-import ../game/logbook { Logbook }
+import ../game/playing { play }
 import ../physics/iron { Vec }
 import ../rules/plan { Plan }
 
-// The rod comes at 3.5 s, if at all, which is too late to change how a steady 4 ends.
-fn celadon_row(strength: Int, is_stirred: Bool = false) -> Entry {
-  var bench = Bench(:celadon, Plan.steady(strength)), log = Logbook()
-  while bench.phase is :running {
-    bench.step(
-      if is_stirred and bench.attempt.ticks() == 210 { Vec { x: 2.0, y: 2.0 } } else { none }
-    )
-  }
-
-  log.add(bench.attempt)
-  log.entries[0]
-}
-
 test "a cup that shatters near the stops was braked too late, and a higher one too stiffly" {
   set_time_limit(2m)
-  expect explanation(celadon_row(4), false)
+  expect explanation(play(:celadon, Plan.steady(4)).row(), false)
     == "Braked too late. At 3.6 s the cup felt 2.31× its weight. Draw a stronger magnet before that."
-  expect explanation(celadon_row(7), false).starts_with("Too stiff. ")
+  expect explanation(play(:celadon, Plan.steady(7)).row(), false).starts_with("Too stiff. ")
 }
 
 test "a stirred cup that shatters near the stops isn't blamed on the drawing" {
   set_time_limit(2m)
-  row = celadon_row(4, is_stirred: true)
+
+  // The rod comes at 3.5 s, which is too late to change how a steady 4 ends.
+  played = play(:celadon, Plan.steady(4), hand: (edit bench) => {
+    if bench.attempt.ticks() == 210 { Vec { x: 2.0, y: 2.0 } } else { none }
+  })
+
+  row = played.row()
   expect row.verdict == :shattered and row.trace.samples.any(sample => sample.platform < 200_000)
   expect explanation(row, false).starts_with("You stirred the bath, ")
 }

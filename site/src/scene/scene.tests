@@ -1,29 +1,22 @@
 import ../game/cups { Cup }
-import ../game/logbook { Logbook }
+import ../game/playing { Played, play }
 import ../physics/iron { Vec }
 import ../rules/columns { find_bearing }
 import ../rules/plan { Plan }
 
-// A try of the player's, with the scene and its sight as they were at each moment.
-data Played { replay: Replay, scenes: List<Scene>, sights: List<Sight> }
+// The rod sweeps through the bath for a second from bar 15.
+fn sweep(edit bench: Bench) -> Vec? {
+  swept = bench.attempt.ticks() - 140
+  if 0 <= swept < 60 { Vec { x: F64(swept), y: 12.0 } } else { none }
+}
 
-// The rod sweeps through the bath for a second from bar 15, if at all.
-fn played(cup: Cup, strength: Strength, is_stirred: Bool = false) -> Played {
-  var bench = Bench(cup, Plan.steady(strength)), log = Logbook(), scene = Scene()
-  var scenes = List<Scene>(), sights = List<Sight>()
-  bench.drop_for_player()
-  while bench.phase is not :ended(_) {
-    swept = bench.attempt.ticks() - 140
-    bench.step(if is_stirred and 0 <= swept < 60 { Vec { x: F64(swept), y: 12.0 } } else { none })
+// The scene as it was at each moment of the try.
+fn scenes_of(played: Played) -> List<Scene> {
+  var scene = Scene()
+  played.moments.map(bench => {
     scene.step(bench)
-    if bench.phase is :running | :ended(_) {
-      scenes.push(scene)
-      sights.push(sight.of_bench(bench))
-    }
-  }
-
-  log.add(bench.attempt)
-  Played { replay: Replay.of(log.entries[0]) else panic("the row has no stills"), scenes, sights }
+    scene
+  })
 }
 
 fn sparks_in(scene: Scene) -> List<Vec2> {
@@ -34,9 +27,13 @@ test "each moment of a replay is seen just as it was in the try, going either wa
   set_time_limit(5m)
   (cup, strength, is_stirred) =
     each((Cup.imperial, 8, false), (Cup.imperial, 20, false), (Cup.canteen, 7, true))
-  Played { replay: opened, scenes, sights } = played(cup, strength, is_stirred)
+  played = play(cup, Plan.steady(strength), is_players: true, hand: (edit bench) => {
+    if is_stirred { sweep(edit bench) } else { none }
+  })
+
+  (scenes, sights) = (scenes_of(played), played.moments.map(sight.of_bench))
   expect sights.count(seen => seen.rod is not none) == if is_stirred { 60 } else { 0 }
-  var replay = opened, scene = Scene()
+  var replay = played.replay(), scene = Scene()
   for moment, seen in sights {
     scene.follow(replay)
     expect sight.of_replay(replay) == seen and scene.charge == scenes[moment].charge
@@ -53,8 +50,8 @@ test "each moment of a replay is seen just as it was in the try, going either wa
 
 test "nothing lingers from the ending, from another moment, or from a replay that's closed" {
   set_time_limit(2m)
-  Played { replay: opened, scenes, .. } = played(:canteen, 20)
-  var replay = copy opened, scene = copy scenes[132]
+  played = play(:canteen, Plan.steady(20), is_players: true)
+  var replay = played.replay(), scene = copy scenes_of(played)[132]
   expect scene.wreck is not none
   for _ in 0..130 {
     scene.follow(replay)
@@ -69,7 +66,7 @@ test "nothing lingers from the ending, from another moment, or from a replay tha
   // The replay starts afresh, is paused, or jumps.
   match each(none, some(129), some(130), some(60)) {
     some(moment) => replay.go_to(moment)
-    none => replay = opened
+    none => replay = played.replay()
   }
 
   var fresh = Scene()
@@ -93,16 +90,16 @@ fn glide_from(edit replay: Replay, moment: Int, ticks: Size) -> List<Sight> {
 
 test "the platform glides from one moment to the next" {
   set_time_limit(2m)
-  var replay = played(:canteen, 20).replay
+  var replay = play(:canteen, Plan.steady(20), is_players: true).replay()
   expect glide_from(edit replay, 110, 4).map(seen => (seen.platform - 14.0).to_fixed(2))
     == ["18.63", "18.60", "18.56", "18.53"]
 }
 
 test "a pause between two moments leaves the same scene as a jump to the first" {
   set_time_limit(2m)
-  Played { replay: opened, sights, .. } = played(:canteen, 20)
+  played = play(:canteen, Plan.steady(20), is_players: true)
   moment = each(110, 125)
-  var replay = opened, scene = Scene(), jumped = Scene()
+  var replay = played.replay(), scene = Scene(), jumped = Scene()
   replay.go_to(moment)
   jumped.follow(replay)
   _ = glide_from(edit replay, moment - 2, 0)
@@ -111,15 +108,15 @@ test "a pause between two moments leaves the same scene as a jump to the first" 
     scene.follow(replay)
   }
 
-  expect sight.of_replay(replay) != sights[moment]
+  expect sight.of_replay(replay) != sight.of_bench(played.moments[moment])
   replay.play_or_pause()
   scene.follow(replay)
-  expect sight.of_replay(replay) == sights[moment] and scene == jumped
+  expect sight.of_replay(replay) == sight.of_bench(played.moments[moment]) and scene == jumped
 }
 
 test "a column that parts or meets between two moments is gold only while it's seen to touch" {
   set_time_limit(2m)
-  var replay = played(:canteen, 8).replay
+  var replay = play(:canteen, Plan.steady(8), is_players: true).replay()
   var changes = 0
   for moment in 170..190 {
     marks = glide_from(edit replay, moment, 2)[1].looks.map(look => look.is_bearing)
@@ -132,12 +129,12 @@ test "a column that parts or meets between two moments is gold only while it's s
 
 test "the gauge's needle glides, even to its stop when the platform hits bottom" {
   set_time_limit(2m)
-  var shattered = played(:canteen, 20).replay
+  var shattered = play(:canteen, Plan.steady(20), is_players: true).replay()
   expect glide_from(edit shattered, 31, 2)[1].felt.to_fixed(2) == "0.87"
   expect shattered.readout().force == 91
 
   // The force goes from 0.90 to 12.84, and the needle stops at 3.1.
-  var bottomed = played(:canteen, 0).replay
+  var bottomed = play(:canteen, Plan.steady(0), is_players: true).replay()
   expect glide_from(edit bottomed, 208, 4).map(seen => seen.felt.to_fixed(2))
     == ["1.45", "2.00", "2.55", "12.84"]
 }
@@ -148,7 +145,7 @@ fn falls_in(sights: [Sight]) -> List<Text> {
 
 test "the late weights glide down, and stay on the platform once they've landed" {
   set_time_limit(2m)
-  var replay = played(:imperial, 8).replay
+  var replay = play(:imperial, Plan.steady(8), is_players: true).replay()
   falls = falls_in(glide_from(edit replay, 234, 8))
   expect [falls[3], falls[5], falls[7]] == ["4.50", "4.05", "3.60"]
   landing = falls_in(glide_from(edit replay, 239, 6))
@@ -157,10 +154,10 @@ test "the late weights glide down, and stay on the platform once they've landed"
 
 test "late weights that are called off stay where they were until the last moment" {
   set_time_limit(2m)
-  Played { replay: opened, sights, .. } = played(:imperial, 0)
-  var replay = opened
+  played = play(:imperial, Plan.steady(0), is_players: true)
+  var replay = played.replay()
   glided = glide_from(edit replay, 208, 4)
-  heights = ([sights[208]] + glided).map(seen => {
+  heights = ([sight.of_bench(played.moments[208])] + glided).map(seen => {
     seen.ballast_fall.map(fall => (seen.platform + F64(fall)).to_fixed(3)) else "gone"
   })
 
@@ -169,18 +166,18 @@ test "late weights that are called off stay where they were until the last momen
 
 test "the rod comes at its first moment, glides, and stays still through its last" {
   set_time_limit(2m)
-  Played { replay: opened, sights, .. } = played(:canteen, 7, is_stirred: true)
-  var replay = opened
+  played = play(:canteen, Plan.steady(7), is_players: true, hand: sweep)
+  var replay = played.replay()
 
   // It's there from moment 141 to 200, and the glass holds it back until 143.
   rods = glide_from(edit replay, 140, 61 * 4).map(seen => seen.rod)
   expect rods[..3].all(rod => rod is none) and rods[243] is none
-  expect rods[239..243].all(rod => rod == sights[200].rod)
+  expect rods[239..243].all(rod => rod == played.moments[200].rod)
   places = rods.filter_map(rod => rod)
   expect places.size == 240
   for moment in 0..59 {
     (from, to) = (places[moment * 4], places[moment * 4 + 4])
-    expect some(from) == sights[141 + moment].rod and (from != to) == (moment >= 2)
+    expect some(from) == played.moments[141 + moment].rod and (from != to) == (moment >= 2)
     for k in moment * 4..moment * 4 + 4 {
       expect (places[k + 1] - places[k] - (to - from) / 4.0).length() < 1e-9
     }
