@@ -1,0 +1,31 @@
+// Using the page as a player would. Bars are numbered from 1, as a player would count them.
+import test_tabs { BrowserTab, css, wait }
+
+// Where a bar has this strength, in the units of the chart's SVG.
+pub fn point_of_bar(bar: Int, strength: Int) -> (F64, F64) {
+  (F64(25 + bar * 10), F64(138 - strength * 6))
+}
+
+// Drags the mouse through these bars and strengths.
+pub fn draw_through(tab: BrowserTab, marks: [(Int, Int)]) {
+  for k, (bar, strength) in marks {
+    (x, y) = point_of_bar(bar, strength)
+    tab.point_at(css("#drawing"), x, y)
+    if k == 0 { tab.pointer_down() }
+  }
+
+  tab.pointer_up()
+}
+
+pub fn set_bars(tab: BrowserTab, first: Int, last: Int, strength: Int) {
+  draw_through(tab, [(first, strength), (last, strength)])
+}
+
+pub fn drop_steady(tab: BrowserTab, strength: Int) {
+  set_bars(tab, 1, 36, strength)
+  tab.click("Drop the cup")
+}
+
+pub fn wait_for_verdict(tab: BrowserTab) {
+  while tab.count(css(".verdict")) == 0 { wait(200ms) }
+}

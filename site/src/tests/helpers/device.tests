@@ -1,0 +1,29 @@
+// The browser that a test opens the page in, and its mouse or finger.
+import test_tabs { BoundingBox, BrowserTab, open_blank_tab }
+
+pub type Tool = mouse | finger
+
+// Without a GPU the panel works, but no try moves on. With one, there are four ticks to a frame,
+// and nothing is drawn until the test looks. Even so, drawing in software makes tests slow each
+// other down a great deal, so those that have a GPU set long time limits.
+// `saved` is the text of the records that the browser has already.
+pub fn open_page(
+  width: Int = 1100,
+  height: Int = 600,
+  tool: Tool = :mouse,
+  has_gpu: Bool = true,
+  saved: Str? = none,
+) -> BrowserTab {
+  tab = open_blank_tab()
+  if tool == :finger { tab.add_touch_screen() }
+  if saved is some(text) { tab.store(:local, "records", text) }
+  if has_gpu {
+    tab.add_gpu()
+    tab.set_gpu_drawing(false)
+    tab.set_frame_rate(15)
+  }
+
+  tab.resize(width, height)
+  tab.visit("/")
+  tab
+}
