@@ -1,5 +1,6 @@
 // Using the page as a player would. Bars are numbered from 1, as a player would count them.
 import test_tabs { BrowserTab, css, wait }
+import ./readings { number_in, playhead }
 
 // Where a bar has this strength, in the units of the chart's SVG.
 pub fn point_of_bar(bar: Int, strength: Int) -> (F64, F64) {
@@ -28,4 +29,17 @@ pub fn drop_steady(tab: BrowserTab, strength: Int) {
 
 pub fn wait_for_verdict(tab: BrowserTab) {
   while tab.count(css(".verdict")) == 0 { wait(200ms) }
+}
+
+// Stops near the middle of the bar.
+pub fn play_into_bar(tab: BrowserTab, bar: Int) {
+  while playhead(tab) < bar * 10 - 7 { wait(66ms) }
+  expect playhead(tab) < bar * 10
+  expect number_in(tab, ".bar.playing", "x") == 21 + bar * 10
+}
+
+// Runs the try to its verdict, and reads its row.
+pub fn finished_row(tab: BrowserTab) -> Text {
+  wait_for_verdict(tab)
+  tab.texts(css(".tries td"))[1..4].join(", ")
 }
