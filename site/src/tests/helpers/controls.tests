@@ -43,3 +43,10 @@ pub fn finished_row(tab: BrowserTab) -> Text {
   wait_for_verdict(tab)
   tab.texts(css(".tries td"))[1..4].join(", ")
 }
+
+pub fn choose_cup(tab: BrowserTab, title: Str) { tab.click(css("[role=tab] span", text: title)) }
+
+pub const undropped = "Bring back an undropped drawing"
+
+// Undropped comes where Watch was, and a press there any sooner would be half of a double click.
+pub const between_presses = 510ms

@@ -1,5 +1,6 @@
 // The browser that a test opens the page in, and its mouse or finger.
-import test_tabs { BoundingBox, BrowserTab, open_blank_tab }
+import json
+import test_tabs { BrowserTab, open_blank_tab }
 
 pub type Tool = mouse | finger
 
@@ -26,4 +27,14 @@ pub fn open_page(
   tab.resize(width, height)
   tab.visit("/")
   tab
+}
+
+// Saved text in which Canteen has been caught for 2,160 with these bars, and Celadon with a
+// steady 4.
+pub fn saved_with(bars: [Int]) -> Text {
+  json.fill(
+    `{"least_spent":{"canteen":2160,"celadon":1440},"drawings":{"canteen":?,"celadon":?}}`,
+    bars.list(),
+    List.filled(36, 4),
+  )
 }

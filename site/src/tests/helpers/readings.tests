@@ -10,3 +10,9 @@ pub fn bars_shown(tab: BrowserTab) -> List<Int> {
 }
 
 pub fn playhead(tab: BrowserTab) -> Int { number_in(tab, "#drawing .playhead", "x1") - 30 }
+
+pub fn stars_shown(tab: BrowserTab) -> List<Int> {
+  tab.texts(css("[role=tab] .stars")).map(stars => stars.replace("☆", "").char_count())
+}
+
+pub fn best_shown(tab: BrowserTab) -> List<Text> { tab.texts(css("#best")) }
