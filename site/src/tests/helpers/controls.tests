@@ -1,6 +1,6 @@
 // Using the page as a player would. Bars are numbered from 1, as a player would count them.
 import test_tabs { BrowserTab, css, wait }
-import ./readings { number_in, playhead }
+import ./readings { lines_shown, number_in, playhead }
 
 // Where a bar has this strength, in the units of the chart's SVG.
 pub fn point_of_bar(bar: Int, strength: Int) -> (F64, F64) {
@@ -50,3 +50,9 @@ pub const undropped = "Bring back an undropped drawing"
 
 // Undropped comes where Watch was, and a press there any sooner would be half of a double click.
 pub const between_presses = 510ms
+
+// Runs the try to its verdict, and reads the lines that it leaves.
+pub fn finished_lines(tab: BrowserTab) -> List<Text?> {
+  wait_for_verdict(tab)
+  lines_shown(tab)
+}

@@ -16,3 +16,13 @@ pub fn stars_shown(tab: BrowserTab) -> List<Int> {
 }
 
 pub fn best_shown(tab: BrowserTab) -> List<Text> { tab.texts(css("#best")) }
+
+// The force and the height that the chart shows in full.
+pub fn lines_shown(tab: BrowserTab) -> List<Text?> {
+  if tab.count(css("polyline.weight")) == 0 { return [] }
+  [tab.attribute(css("polyline.weight"), "points"), tab.attribute(css("polyline.height"), "points")]
+}
+
+pub fn marked_rows(tab: BrowserTab) -> List<Text> {
+  tab.texts(css(".tries tr:has([aria-current=true]) td:first-child"))
+}
