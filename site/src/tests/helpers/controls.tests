@@ -56,3 +56,16 @@ pub fn finished_lines(tab: BrowserTab) -> List<Text?> {
   wait_for_verdict(tab)
   lines_shown(tab)
 }
+
+// Drops a steady drawing as the first try, and replays it.
+pub fn replay_steady(tab: BrowserTab, strength: Int, row: Str) {
+  drop_steady(tab, strength)
+  expect finished_row(tab) == row
+  tab.click("Replay try 1")
+}
+
+pub fn press_chart_at(tab: BrowserTab, moment: F64) {
+  tab.point_at(css("#force"), 30.0 + moment, 80.0)
+  tab.pointer_down()
+  tab.pointer_up()
+}

@@ -26,3 +26,19 @@ pub fn lines_shown(tab: BrowserTab) -> List<Text?> {
 pub fn marked_rows(tab: BrowserTab) -> List<Text> {
   tab.texts(css(".tries tr:has([aria-current=true]) td:first-child"))
 }
+
+// Both charts' playheads, which have to agree.
+pub fn moment_shown(tab: BrowserTab) -> Int {
+  expect number_in(tab, "#force .playhead", "x1") - 30 == playhead(tab)
+  playhead(tab)
+}
+
+// What the scene says: the battery, what's going on, and any verdict.
+pub fn captions(tab: BrowserTab) -> List<Text> { tab.texts(css(".charge b, .activity, .verdict")) }
+
+pub fn is_replaying(tab: BrowserTab) -> Bool { captions(tab)[1].starts_with("Replaying") }
+
+// The time, the force, the magnet, the height, the beads that bear weight and the battery.
+pub fn readout(tab: BrowserTab) -> Text {
+  (tab.texts(css("#readout dd")) + tab.texts(css(".charge b"))).join(" | ")
+}
