@@ -1,5 +1,7 @@
 // Using the page as a player would. Bars are numbered from 1, as a player would count them.
+import shading { vec2 }
 import test_tabs { BrowserTab, css, wait }
+import ./pixels { on_canvas }
 import ./readings { lines_shown, number_in, playhead }
 
 // Where a bar has this strength, in the units of the chart's SVG.
@@ -67,5 +69,19 @@ pub fn replay_steady(tab: BrowserTab, strength: Int, row: Str) {
 pub fn press_chart_at(tab: BrowserTab, moment: F64) {
   tab.point_at(css("#force"), 30.0 + moment, 80.0)
   tab.pointer_down()
+  tab.pointer_up()
+}
+
+// Moves the mouse to a place in the world.
+pub fn point_in_scene(tab: BrowserTab, x: F32, y: F32) {
+  (left, top) = on_canvas(tab, vec2(x, y))
+  tab.point_at(css("canvas"), left, top)
+}
+
+// Holds the rod in the middle of the bath.
+pub fn stir_for(tab: BrowserTab, time: Duration) {
+  point_in_scene(tab, 28, 16)
+  tab.pointer_down()
+  wait(time)
   tab.pointer_up()
 }

@@ -42,3 +42,6 @@ pub fn is_replaying(tab: BrowserTab) -> Bool { captions(tab)[1].starts_with("Rep
 pub fn readout(tab: BrowserTab) -> Text {
   (tab.texts(css("#readout dd")) + tab.texts(css(".charge b"))).join(" | ")
 }
+
+pub const stirred_words =
+  "You stirred the bath, so this try doesn't count. Drop again to test the drawing."
