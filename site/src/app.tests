@@ -2,7 +2,6 @@ import json
 import random
 import shading { Vec2, vec2 }
 import test_tabs { BoundingBox, BrowserTab, TestColor, css, open_blank_tab, open_tab, role, wait }
-import ./physics/oil
 
 with test_tabs
 
@@ -81,16 +80,6 @@ test "keys work the buttons, and a try plays out with the sound on" {
   expect tab.is_visible("Take over")
 }
 
-test "on a phone, the scene, the drawing and the button are all in sight" {
-  tab = open_tab("/")
-  tab.resize(390, 800)
-  (canvas, drawing) = (tab.bounding_box(css("canvas")), tab.bounding_box(css("#drawing")))
-  button = tab.bounding_box("Drop the cup")
-  expect canvas.width == 390.0 and not canvas.overlaps(drawing)
-  expect button.y + button.height < 800.0 and not tab.overflows_horizontally(css("html"))
-  expect tab.is_visible("bearing weight")
-}
-
 // ## Drawing during a try
 // Bars are numbered from 1 here, as a player would count them.
 
@@ -120,12 +109,6 @@ fn drop_steady(tab: BrowserTab, strength: Int) {
   tab.click("Drop the cup")
 }
 
-// Runs the try to its verdict, and reads its row.
-fn finished_row(tab: BrowserTab) -> Text {
-  wait_for_verdict(tab)
-  tab.texts(css(".tries td"))[1..4].join(", ")
-}
-
 // ## Each cup's best drawing
 
 fn best_shown(tab: BrowserTab) -> List<Text> { tab.texts(css("#best")) }
@@ -140,84 +123,10 @@ fn saved_with(bars: [Int]) -> Text {
   )
 }
 
-test "at 1280 by 720, both charts, the drop button and the newest row are in sight with the best" {
-  set_time_limit(30m)
-  tab = open_world()
-  tab.resize(1280, 720)
-  tab.store(:local, "records", saved_with(List.filled(36, 6)))
-  for count in 1..=4 {
-    drop_steady(tab, 20)
-    play_into_bar(tab, 2)
-    stir_for(tab, 100ms)
-    expect finished_row(tab).contains("stirred")
-    tab.scroll_by(css("aside"), 0.0, -2000.0)
-    boxes =
-      tab.bounding_boxes(css("#best, figure, .actions, tr:has([aria-label$='drawing {count}'])"))
-    expect boxes.size == 5 and boxes.all(box => is_in_window(box, 1280, 720))
-  }
-}
-
-// ## Stirred tries
-
-const stirred_words =
-  "You stirred the bath, so this try doesn't count. Drop again to test the drawing."
-
-// Holds the rod in the middle of the bath.
-fn stir_for(tab: BrowserTab, time: Duration) {
-  (left, top) = on_canvas(tab, vec2(28, 16))
-  tab.point_at(css("canvas"), left, top)
-  tab.pointer_down()
-  wait(time)
-  tab.pointer_up()
-}
-
 // ## Seeing a row's trace again
 
 fn marked_rows(tab: BrowserTab) -> List<Text> {
   tab.texts(css(".tries tr:has([aria-current=true]) td:first-child"))
-}
-
-// ## The key to the colors
-
-fn is_in_window(box: BoundingBox, width: Int, height: Int) -> Bool {
-  0.0 <= box.x <= F64(width) - box.width and 0.0 <= box.y <= F64(height) - box.height
-}
-
-fn bath_box(tab: BrowserTab) -> BoundingBox {
-  (x, y) = on_canvas(tab, vec2(0, F32(oil.depth)))
-  (right, bottom) = on_canvas(tab, vec2(F32(oil.width), 0))
-  BoundingBox { x, y, width: right - x, height: bottom - y }
-}
-
-fn expect_key_in_sight(tab: BrowserTab, width: Int, height: Int) {
-  tab.resize(width, height)
-  tab.scroll_by(css("aside"), 0.0, -2000.0)
-  others = tab.bounding_boxes(css("figure, .tries, .charge, .activity, .verdict")) + [bath_box(tab)]
-  for word in ["loose", "magnetized", "bearing weight"] {
-    box = tab.bounding_box(css("span", text: word))
-    expect tab.is_visible(word) and is_in_window(box, width, height)
-    expect not others.any(other => other.overlaps(box))
-  }
-}
-
-fn expect_key_in_sight_in_any_window(tab: BrowserTab) {
-  for width in [1920, 1280, 1024, 844, 667, 390, 360] {
-    for height in [1080, 800, 720, 568, 375] { expect_key_in_sight(tab, width, height) }
-  }
-}
-
-test "the key to the colors stays in sight, however many tries are listed" {
-  set_time_limit(30m)
-  tab = open_world()
-  expect_key_in_sight_in_any_window(tab)
-  for count in 1..=8 {
-    drop_steady(tab, 20)
-    wait_for_verdict(tab)
-    expect tab.is_visible("Bring back drawing {count}")
-    expect_key_in_sight(tab, 1280, 720)
-  }
-
-  expect_key_in_sight_in_any_window(tab)
 }
 
 // ## With only a keyboard
@@ -259,18 +168,6 @@ test "a shortcut's repeats change nothing on the page" {
 
 const undropped = "Bring back an undropped drawing"
 
-test "the button for undropped drawings says so, and takes no line of its own" {
-  tab = open_tab("/")
-  set_bars(tab, 1, 36, 3)
-  tab.click("Watch")
-  expect tab.texts(css(".actions button")) == ["Drop the cup", "Take over", "Undropped", ""]
-  for (width, height) in [(1280, 720), (1024, 720), (360, 800)] {
-    tab.resize(width, height)
-    boxes = tab.bounding_boxes(css(".actions button"))
-    expect boxes.all(box => box.y == boxes[0].y and box.x + box.width <= F64(width))
-  }
-}
-
 // ## Replays
 
 // Both charts' playheads, which have to agree.
@@ -283,49 +180,6 @@ fn moment_shown(tab: BrowserTab) -> Int {
 fn captions(tab: BrowserTab) -> List<Text> { tab.texts(css(".charge b, .activity, .verdict")) }
 
 fn is_replaying(tab: BrowserTab) -> Bool { captions(tab)[1].starts_with("Replaying") }
-
-// Drops a steady drawing as the first try, and replays it.
-fn replay_steady(tab: BrowserTab, strength: Int, row: Str) {
-  drop_steady(tab, strength)
-  expect finished_row(tab) == row
-  tab.click("Replay try 1")
-}
-
-test "a replay's controls and readout are in sight in any window, and cover nothing" {
-  set_time_limit(30m)
-  tab = open_world()
-  tab.resize(1280, 720)
-  tab.store(:local, "records", saved_with(List.filled(36, 6)))
-  set_bars(tab, 1, 36, 3)
-  tab.click("Best: 2,160")
-  replay_steady(tab, 20, "Shattered, 2.66×, 2,640")
-  tab.click("Go to the peak")
-  tab.scroll_by(css("aside"), 0.0, -2000.0)
-  boxes = tab.bounding_boxes(css("figure, .actions, #undropped, tr:has([aria-current=true])"))
-  expect boxes.size == 5 and boxes.all(box => is_in_window(box, 1280, 720))
-
-  // The charts are inside the panel, which cuts them off where they scroll out of it.
-  for (width, height) in [
-    (1280, 720), (1920, 1080), (844, 375), (667, 375), (390, 800), (360, 568),
-  ] {
-    expect_key_in_sight(tab, width, height)
-    others = tab.bounding_boxes(css("canvas, aside"))
-    parts = tab.bounding_boxes(css(".replay button, #readout div"))
-    expect parts.size == 12 and parts.all(box => is_in_window(box, width, height))
-    expect not parts.any(box => others.any(other => other.overlaps(box)))
-    expect not tab.bounding_box(css(".verdict")).overlaps(bath_box(tab))
-    (table, buttons) = (tab.bounding_box(css(".tries")), tab.bounding_box(css(".row-buttons")))
-    expect buttons.x + buttons.width <= table.x + table.width
-  }
-}
-
-// ## Choosing a replay's moment on the force chart
-
-fn press_chart_at(tab: BrowserTab, moment: F64) {
-  tab.point_at(css("#force"), 30.0 + moment, 80.0)
-  tab.pointer_down()
-  tab.pointer_up()
-}
 
 // ## A second press in the same place
 
@@ -585,94 +439,4 @@ test "while a chart is held, neither moves, whatever comes or goes around them" 
   expect_charts_to_stay(tab, chart, ["enter", "escape", "enter"])
   expect is_replaying(tab)
   expect_charts_to_stay(tab, chart, ["escape", "w"])
-}
-
-// ## Small windows
-
-fn is_inside(box: BoundingBox, frame: BoundingBox) -> Bool {
-  is_within(Spot { x: box.x + 0.5, y: box.y + 0.5 }, frame)
-    and is_within(Spot { x: box.x + box.width - 0.5, y: box.y + box.height - 0.5 }, frame)
-}
-
-// The charts are in the panel, which cuts them off, so words that stay off it cover neither.
-fn expect_scene_in_sight(tab: BrowserTab, width: Int, height: Int) {
-  size = "{width} by {height}"
-  (bath, canvas) = (bath_box(tab), tab.bounding_box(css("canvas")))
-  expect (size, bath.width >= 100.0) == (size, true)
-  expect is_inside(bath, canvas) and is_in_window(canvas, width, height)
-  others = tab.bounding_boxes(css("aside, .replay"))
-  expect not others.any(other => other.overlaps(canvas))
-
-  words = css(".charge, .activity, .verdict, .legend span")
-  boxes = tab.bounding_boxes(words)
-  expect boxes.size >= 5 and not tab.overflows_horizontally(words)
-  for box in boxes {
-    is_clear = not box.overlaps(bath) and boxes.count(other => other.overlaps(box)) == 1
-    expect (size, box, is_inside(box, canvas) and is_clear) == (size, box, true)
-  }
-}
-
-test "in a small, wide window the bath, the battery, the tour's line and the key are all whole" {
-  set_time_limit(30m)
-  (width, height) = each((412, 380), (393, 360), (360, 320), (568, 320))
-  tab = open_window(width, height)
-  wait(200ms)
-  expect tab.is_visible("Playing by itself. Draw to take over.")
-  expect_scene_in_sight(tab, width, height)
-}
-
-test "in the smallest window a try can be drawn, dropped and replayed" {
-  set_time_limit(30m)
-  tab = open_window(360, 320)
-  replay_steady(tab, 20, "Shattered, 2.66×, 2,640")
-  expect_scene_in_sight(tab, 360, 320)
-  for label in ["Pause", "Quarter speed", "Full speed", "Go to the peak", "One tick back"] {
-    tab.click(label)
-  }
-
-  expect moment_shown(tab) == 131
-  press_chart_at(tab, 60.0)
-  tab.click("One tick forward")
-  set_bars(tab, 1, 36, 5)
-  expect moment_shown(tab) == 61 and bars_shown(tab) == List.filled(36, 5)
-  tab.click("Close")
-  expect not is_replaying(tab)
-}
-
-// These are the least size, and those on each side of where the layout changes.
-fn expect_scene_in_sight_in_any_window(tab: BrowserTab) {
-  for width in [360, 559, 560, 703, 728, 1920] {
-    for height in [320, 448, 527, 528] {
-      tab.resize(width, height)
-      expect_scene_in_sight(tab, width, height)
-      expect not tab.overflows_horizontally(css("html, aside, .actions button"))
-      if tab.count(css(".replay")) == 0 { continue }
-      strip = tab.bounding_box(css(".replay"))
-      parts = tab.bounding_boxes(css(".replay button, #readout div"))
-      expect is_in_window(strip, width, height) and parts.all(part => is_inside(part, strip))
-    }
-  }
-
-  tab.resize(360, 320)
-}
-
-// A touch screen has larger text and buttons.
-test "the bath and the words over it are in sight in any window, whatever is going on" {
-  set_time_limit(30m)
-  tab = open_window(360, 320, each(Tool.mouse, Tool.finger))
-  set_bars(tab, 1, 36, 3)
-  tab.click("Watch")
-  expect_scene_in_sight_in_any_window(tab)
-
-  drop_steady(tab, 20)
-  play_into_bar(tab, 2)
-  stir_for(tab, 100ms)
-  wait_for_verdict(tab)
-  expect tab.texts(css(".verdict p")) == [stirred_words]
-  expect_scene_in_sight_in_any_window(tab)
-
-  tab.click("Replay try 1")
-  tab.press("end")
-  expect tab.count(css(".activity, .verdict")) == 2
-  expect_scene_in_sight_in_any_window(tab)
 }

@@ -1,6 +1,6 @@
 // The browser that a test opens the page in, and its mouse or finger.
 import json
-import test_tabs { BrowserTab, open_blank_tab }
+import test_tabs { BoundingBox, BrowserTab, open_blank_tab }
 
 pub type Tool = mouse | finger
 
@@ -37,4 +37,11 @@ pub fn saved_with(bars: [Int]) -> Text {
     bars.list(),
     List.filled(36, 4),
   )
+}
+
+// In pixels, from the window's top left corner.
+pub data Spot { x: F64, y: F64 }
+
+pub fn is_within(at: Spot, box: BoundingBox) -> Bool {
+  box.x <= at.x <= box.x + box.width and box.y <= at.y <= box.y + box.height
 }
