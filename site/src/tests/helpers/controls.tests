@@ -1,6 +1,7 @@
 // Using the page as a player would. Bars are numbered from 1, as a player would count them.
 import shading { vec2 }
 import test_tabs { BrowserTab, css, wait }
+import ./device { Spot }
 import ./pixels { on_canvas }
 import ./readings { lines_shown, number_in, playhead }
 
@@ -84,4 +85,12 @@ pub fn stir_for(tab: BrowserTab, time: Duration) {
   tab.pointer_down()
   wait(time)
   tab.pointer_up()
+}
+
+// Where a bar has this strength in the window, as the chart lies now.
+pub fn spot_of_bar(tab: BrowserTab, bar: Int, strength: Int) -> Spot {
+  box = tab.bounding_box(css("#drawing"))
+  (x, y) = point_of_bar(bar, strength)
+  scale = box.width / 400.0
+  Spot { x: box.x + x * scale, y: box.y + y * scale }
 }

@@ -1,6 +1,6 @@
 // The browser that a test opens the page in, and its mouse or finger.
 import json
-import test_tabs { BoundingBox, BrowserTab, open_blank_tab }
+import test_tabs { BoundingBox, BrowserTab, css, open_blank_tab }
 
 pub type Tool = mouse | finger
 
@@ -44,4 +44,38 @@ pub data Spot { x: F64, y: F64 }
 
 pub fn is_within(at: Spot, box: BoundingBox) -> Bool {
   box.x <= at.x <= box.x + box.width and box.y <= at.y <= box.y + box.height
+}
+
+// Scrolls the target into sight, and finds its middle.
+pub fn aim_at(tab: BrowserTab, target: Str) -> Spot {
+  tab.hover(target)
+  box = tab.bounding_box(target)
+  Spot { x: box.x + box.width / 2.0, y: box.y + box.height / 2.0 }
+}
+
+// These go by the window, so they reach whatever has come to lie at the spot.
+pub fn put_down(tab: BrowserTab, tool: Tool, at: Spot) {
+  if tool == :finger {
+    tab.finger_down(css("html"), at.x, at.y)
+  } else {
+    tab.point_at(css("html"), at.x, at.y)
+    tab.pointer_down()
+  }
+}
+
+pub fn slide(tab: BrowserTab, tool: Tool, to: Spot) {
+  if tool == :finger {
+    tab.finger_move(css("html"), to.x, to.y)
+  } else {
+    tab.point_at(css("html"), to.x, to.y)
+  }
+}
+
+pub fn lift(tab: BrowserTab, tool: Tool) {
+  if tool == :finger { tab.finger_up() } else { tab.pointer_up() }
+}
+
+pub fn press_at(tab: BrowserTab, tool: Tool, at: Spot) {
+  put_down(tab, tool, at)
+  lift(tab, tool)
 }
