@@ -2,8 +2,10 @@
 import random
 import test_tabs { BrowserTab, css }
 import ../rules/plan { Mark }
-import ./helpers/controls { drop_steady, finished_row, play_into_bar, point_of_bar, set_bars }
-import ./helpers/device { open_page }
+import ./helpers/controls {
+  drop_steady, finished_row, play_into_bar, point_of_bar, set_bars, spot_of_bar,
+}
+import ./helpers/device { Spot, lift, open_page, put_down, slide }
 import ./helpers/readings { bars_shown }
 
 with test_tabs
@@ -30,6 +32,28 @@ test "the arrow keys draw too" {
   for key in ["left", "down", "right", "up", "up"] { tab.press_in(css("#drawing"), key) }
   expect tab.attribute(css("#drawing"), "aria-valuetext") == "2 at 0.2 s"
   expect tab.texts(css("#cost")) == ["Costs 20 of 4,000"]
+}
+
+test "the arrow keys go on from the last press, and stop at the chart's edges" {
+  tab = open_page(1280, 720, has_gpu: false)
+  set_bars(tab, 1, 36, 5)
+  set_bars(tab, 36, 36, 19)
+  for key in ["right", "right", "up", "up", "up"] { tab.press(key) }
+  expect bars_shown(tab) == List.filled(35, 5) + [20]
+  expect tab.texts(css("#cost")) == ["Costs 1,950 of 4,000"]
+  expect tab.attribute(css("#drawing"), "aria-valuetext") == "20 at 5.8 s"
+}
+
+test "a stroke that leaves the chart draws as far as its edge, and ends where it's let go" {
+  tab = open_page(1280, 720, has_gpu: false)
+  set_bars(tab, 1, 36, 0)
+  start = spot_of_bar(tab, 30, 20)
+  put_down(tab, :mouse, start)
+  slide(tab, :mouse, Spot { x: 1279.0, y: start.y - 60.0 })
+  lift(tab, :mouse)
+  slide(tab, :mouse, spot_of_bar(tab, 3, 10))
+  expect bars_shown(tab) == List.filled(29, 0) + List.filled(7, 20)
+  expect tab.texts(css("#cost")) == ["Costs 1,400 of 4,000"]
 }
 
 test "a second finger on the chart doesn't wipe out the bars between it and the first" {

@@ -1,13 +1,18 @@
 // That a press lands where it was aimed, or nowhere.
 import random
+import shading { vec2 }
 import test_tabs { BoundingBox, BrowserTab, css, role, wait }
 import ./helpers/controls {
-  choose_cup, drop_steady, set_bars, spot_of_bar, undropped, wait_for_verdict,
+  choose_cup, drop_steady, finished_row, play_into_bar, point_of_bar, press_chart_at, replay_steady,
+  set_bars, spot_of_bar, undropped, wait_for_verdict,
 }
 import ./helpers/device {
   Spot, Tool, aim_at, is_within, lift, open_page, press_at, put_down, saved_with, slide,
 }
-import ./helpers/readings { bars_shown, best_shown, is_replaying, marked_rows, moment_shown }
+import ./helpers/pixels { on_canvas }
+import ./helpers/readings {
+  bars_shown, best_shown, is_replaying, marked_rows, moment_shown, readout,
+}
 
 with test_tabs
 
@@ -213,4 +218,38 @@ test "while a chart is held, neither moves, whatever comes or goes around them" 
   expect_charts_to_stay(tab, chart, ["enter", "escape", "enter"])
   expect is_replaying(tab)
   expect_charts_to_stay(tab, chart, ["escape", "w"])
+}
+
+// ## The mouse's other button
+
+fn right_click_at(tab: BrowserTab, selector: Str, point: (F64, F64)) {
+  tab.point_at(css(selector), point.0, point.1)
+  tab.right_click(css(selector))
+}
+
+test "a right click doesn't take over, draw or stir" {
+  set_time_limit(30m)
+  tab = open_page(1280, 720)
+  right_click_at(tab, "#drawing", point_of_bar(1, 5))
+  expect bars_shown(tab) == List.filled(36, 8)
+  expect tab.is_visible("Playing by itself. Draw to take over.")
+
+  drop_steady(tab, 7)
+  play_into_bar(tab, 5)
+  right_click_at(tab, "canvas", on_canvas(tab, vec2(28, 16)))
+  wait(200ms)
+  right_click_at(tab, "#drawing", point_of_bar(31, 18))
+  expect bars_shown(tab) == List.filled(36, 7)
+  expect finished_row(tab) == "Caught, 1.81×, 2,520"
+}
+
+test "a right click on the force chart leaves a replay where it is" {
+  set_time_limit(30m)
+  tab = open_page(1280, 720)
+  replay_steady(tab, 20, "Shattered, 2.66×, 2,640")
+  press_chart_at(tab, 120.0)
+  right_click_at(tab, "#force", (30.0 + 30.0, 80.0))
+  wait(200ms)
+  expect moment_shown(tab) == 120 and tab.is_visible("Play")
+  expect readout(tab) == "2.00 s | 0.54× | 20 | 17.3 beads | 157 | 1,600"
 }

@@ -1,8 +1,8 @@
 // Replaying a row's try.
 import test_tabs { BrowserTab, TestColor, css, wait }
 import ./helpers/controls {
-  choose_cup, drop_steady, finished_lines, finished_row, play_into_bar, press_chart_at,
-  replay_steady, set_bars, undropped, wait_for_verdict,
+  choose_cup, drop_steady, finished_lines, finished_row, play_into_bar, point_of_bar,
+  press_chart_at, replay_steady, set_bars, undropped, wait_for_verdict,
 }
 import ./helpers/device { open_page, saved_with }
 import ./helpers/pixels { is_blue, is_gold, is_pale, is_tea, look_after, seen_at, twin_at }
@@ -203,6 +203,32 @@ test "a finger drags a replay both ways, and the force chart follows only the la
   expect moment_shown(tab) == 100
   tab.finger_move(css("#force"), 150.0, 80.0, finger: 2)
   expect moment_shown(tab) == 120
+}
+
+test "the force chart doesn't follow a finger that was down before the replay, or before another" {
+  set_time_limit(30m)
+  tab = open_page(1280, 720, tool: :finger)
+  replay_steady(tab, 20, "Shattered, 2.66×, 2,640")
+  tab.finger_down(css("#force"), 70.0, 80.0)
+  tab.finger_down(css("#force"), 130.0, 80.0, finger: 2)
+  tab.finger_up(finger: 2)
+  tab.finger_move(css("#force"), 90.0, 80.0)
+  expect moment_shown(tab) == 100
+  tab.finger_up()
+
+  // A finger on the other chart takes nothing from this one.
+  (x, y) = point_of_bar(1, 3)
+  tab.finger_down(css("#force"), 70.0, 80.0)
+  tab.finger_down(css("#drawing"), x, y, finger: 2)
+  tab.finger_move(css("#force"), 90.0, 80.0)
+  expect moment_shown(tab) == 60 and bars_shown(tab) == [3] + List.filled(35, 20)
+  for finger in [1, 2] { tab.finger_up(finger: finger) }
+
+  tab.press("escape")
+  tab.finger_down(css("#force"), 70.0, 80.0)
+  tab.press_in("Replay try 1", "enter")
+  tab.finger_move(css("#force"), 74.0, 80.0)
+  expect moment_shown(tab) == 0 and tab.is_visible("Pause")
 }
 
 test "the force chart's moment has every bead where it was, and gold only if it bore weight" {

@@ -204,6 +204,20 @@ test "a try isn't stirred by the rod in the mixing before it, or in the ending a
   expect stars_shown(tab) == [2, 0, 0, 0, 0, 0]
 }
 
+test "a press that begins outside the bath stirs nothing, even if it's dragged in" {
+  set_time_limit(30m)
+  tab = open_page(1280, 720)
+  drop_steady(tab, 7)
+  play_into_bar(tab, 5)
+  point_in_scene(tab, 8, 50)
+  tab.pointer_down()
+  point_in_scene(tab, 28, 16)
+  wait(1s)
+  tab.pointer_up()
+  expect finished_row(tab) == "Caught, 1.81×, 2,520"
+  expect tab.texts(css(".verdict h2")) == ["Caught ★★☆"]
+}
+
 test "a mishap that's stirred by the keys isn't blamed on the drawing, and costs no stars" {
   set_time_limit(30m)
   tab = open_page()

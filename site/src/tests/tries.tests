@@ -6,7 +6,9 @@ import ./helpers/controls {
   undropped, wait_for_verdict,
 }
 import ./helpers/device { open_page, saved_with }
-import ./helpers/readings { bars_shown, lines_shown, marked_rows, playhead, stars_shown }
+import ./helpers/readings {
+  bars_shown, best_shown, captions, lines_shown, marked_rows, playhead, rows_shown, stars_shown,
+}
 
 with test_tabs
 
@@ -35,7 +37,7 @@ test "each try is explained, leaves a trace and a row, and can be brought back" 
   expect tab.texts(css(".verdict p"))
     == ["Too soft. The platform struck the stops at 3.5 s. Draw a stronger magnet."]
   expect tab.count(css("polyline.faded")) == 3
-  expect tab.texts(css(".tries td")).chunks(5).map(row => row[..4].join(" | ")) == [
+  expect rows_shown(tab) == [
     "3 | Hit bottom | 12.84× | 0",
     "2 | Shattered | 2.66× | 2,640",
     "1 | Caught | 1.81× | 2,520",
@@ -100,6 +102,58 @@ test "a try that's given up for another cup leaves no row, no trace and no star"
   }
 
   expect stars_shown(tab) == [0, 0, 0, 0, 0, 0] and tab.stored(:local, "records") is none
+}
+
+test "dropping again gives up the try, and starts another with a full battery" {
+  set_time_limit(30m)
+  tab = open_page(1280, 720)
+  drop_steady(tab, 20)
+  play_into_bar(tab, 7)
+  drop_steady(tab, 7)
+  expect captions(tab) == ["4,000", "Mixing the beads"]
+  wait_for_verdict(tab)
+  expect tab.count(css("polyline.faded")) == 1
+  expect rows_shown(tab) == ["1 | Caught | 1.81× | 2,520"]
+}
+
+test "a try goes on through a press on its own cup's tab, and through a replay's keys" {
+  set_time_limit(30m)
+  tab = open_page(1280, 720)
+  drop_steady(tab, 7)
+  play_into_bar(tab, 20)
+  choose_cup(tab, "Canteen")
+  for key in ["p", "escape"] { tab.press(key) }
+  expect captions(tab)[1] == "Dropping"
+  expect finished_row(tab) == "Caught, 1.81×, 2,520"
+  expect tab.texts(css(".verdict h2")) == ["Caught ★★☆"] and best_shown(tab) == ["Best: 2,520"]
+}
+
+test "rows are numbered over all the cups, and a sorted table replays the right one" {
+  set_time_limit(30m)
+  tab = open_page(1280, 720)
+  drop_steady(tab, 20)
+  wait_for_verdict(tab)
+  choose_cup(tab, "Willow")
+  drop_steady(tab, 0)
+  wait_for_verdict(tab)
+  expect rows_shown(tab) == ["2 | Hit bottom | 14.14× | 0"]
+  choose_cup(tab, "Canteen")
+  drop_steady(tab, 6)
+  wait_for_verdict(tab)
+  (first, third) = ("1 | Shattered | 2.66× | 2,640", "3 | Caught | 1.80× | 2,160")
+  expect rows_shown(tab) == [third, first]
+
+  for _ in 0..2 {
+    tab.click(css("th button", text: "Spent"))
+    wait(1s)
+  }
+
+  expect rows_shown(tab) == [first, third]
+  tab.click("Replay try 1")
+  tab.press("end")
+  expect captions(tab) == ["1,360", "Replaying try 1", "Shattered"]
+  expect marked_rows(tab) == ["1"] and rows_shown(tab) == [first, third]
+  expect bars_shown(tab) == List.filled(36, 6)
 }
 
 // ## The tour

@@ -5,9 +5,19 @@ import ./device { Spot }
 import ./pixels { on_canvas }
 import ./readings { lines_shown, number_in, playhead }
 
+// ## Drawing
+
 // Where a bar has this strength, in the units of the chart's SVG.
 pub fn point_of_bar(bar: Int, strength: Int) -> (F64, F64) {
   (F64(25 + bar * 10), F64(138 - strength * 6))
+}
+
+// Where a bar has this strength in the window, as the chart lies now.
+pub fn spot_of_bar(tab: BrowserTab, bar: Int, strength: Int) -> Spot {
+  box = tab.bounding_box(css("#drawing"))
+  (x, y) = point_of_bar(bar, strength)
+  scale = box.width / 400.0
+  Spot { x: box.x + x * scale, y: box.y + y * scale }
 }
 
 // Drags the mouse through these bars and strengths.
@@ -25,13 +35,18 @@ pub fn set_bars(tab: BrowserTab, first: Int, last: Int, strength: Int) {
   draw_through(tab, [(first, strength), (last, strength)])
 }
 
+pub const undropped = "Bring back an undropped drawing"
+
+// Undropped comes where Watch was, and a press there any sooner would be half of a double click.
+pub const between_presses = 510ms
+
+// ## Tries
+
+pub fn choose_cup(tab: BrowserTab, title: Str) { tab.click(css("[role=tab] span", text: title)) }
+
 pub fn drop_steady(tab: BrowserTab, strength: Int) {
   set_bars(tab, 1, 36, strength)
   tab.click("Drop the cup")
-}
-
-pub fn wait_for_verdict(tab: BrowserTab) {
-  while tab.count(css(".verdict")) == 0 { wait(200ms) }
 }
 
 // Stops near the middle of the bar.
@@ -41,24 +56,23 @@ pub fn play_into_bar(tab: BrowserTab, bar: Int) {
   expect number_in(tab, ".bar.playing", "x") == 21 + bar * 10
 }
 
+pub fn wait_for_verdict(tab: BrowserTab) {
+  while tab.count(css(".verdict")) == 0 { wait(200ms) }
+}
+
 // Runs the try to its verdict, and reads its row.
 pub fn finished_row(tab: BrowserTab) -> Text {
   wait_for_verdict(tab)
   tab.texts(css(".tries td"))[1..4].join(", ")
 }
 
-pub fn choose_cup(tab: BrowserTab, title: Str) { tab.click(css("[role=tab] span", text: title)) }
-
-pub const undropped = "Bring back an undropped drawing"
-
-// Undropped comes where Watch was, and a press there any sooner would be half of a double click.
-pub const between_presses = 510ms
-
 // Runs the try to its verdict, and reads the lines that it leaves.
 pub fn finished_lines(tab: BrowserTab) -> List<Text?> {
   wait_for_verdict(tab)
   lines_shown(tab)
 }
+
+// ## Replays
 
 // Drops a steady drawing as the first try, and replays it.
 pub fn replay_steady(tab: BrowserTab, strength: Int, row: Str) {
@@ -73,6 +87,8 @@ pub fn press_chart_at(tab: BrowserTab, moment: F64) {
   tab.pointer_up()
 }
 
+// ## The rod
+
 // Moves the mouse to a place in the world.
 pub fn point_in_scene(tab: BrowserTab, x: F32, y: F32) {
   (left, top) = on_canvas(tab, vec2(x, y))
@@ -85,12 +101,4 @@ pub fn stir_for(tab: BrowserTab, time: Duration) {
   tab.pointer_down()
   wait(time)
   tab.pointer_up()
-}
-
-// Where a bar has this strength in the window, as the chart lies now.
-pub fn spot_of_bar(tab: BrowserTab, bar: Int, strength: Int) -> Spot {
-  box = tab.bounding_box(css("#drawing"))
-  (x, y) = point_of_bar(bar, strength)
-  scale = box.width / 400.0
-  Spot { x: box.x + x * scale, y: box.y + y * scale }
 }
