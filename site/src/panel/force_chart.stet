@@ -4,7 +4,7 @@ import ../rules/bath
 import ../rules/plan { tick_count }
 import ../rules/trace { Sample, Trace }
 import ../session
-import ./chart { Gridline, Playhead, Timeline, x_of }
+import ./chart { Chart, Gridline, Playhead, x_of }
 import ./words { as_multiple }
 
 const greatest_force = 300
@@ -26,54 +26,31 @@ fn points(samples: [Sample], y_of: fn(Sample) -> F64) -> Text {
     .join(" ")
 }
 
-fn moment_under(event: PointerEvent) -> Int {
-  scale = F64(chart.width) / max(event.width, 1.0)
-  (event.x * scale - F64(chart.left)).round().to_int_clamped()
-}
-
 pub view ForceChart() {
-  // The latest pointer to press on the chart moves the playhead, until it's lifted.
-  var holder: Int? = none
   live last_moment = session.replay?.last_moment()
   live limit_y = y_of_force(session.cup.limit)
   live recent = session.tries[max(session.tries.size - faded_traces, 0)..].list()
-
-  fn press(event: PointerEvent) {
-    chart.hold(event)
-    if event.button != 0 or not session.is_replaying { return }
-    @holder = event.id
-    session.go_to(moment_under(event))
-  }
-
-  fn lift(event: PointerEvent) {
-    chart.let_go(event)
-    if @holder == event.id { @holder = none }
-  }
 
   <figure>
     <figcaption>
       <h2 class="weight">"Force on the cup " <span class="height">"and its height"</span></h2>
       <span id="limit">"Breaks over {as_multiple(session.cup.limit)}"</span>
     </figcaption>
-    <svg
+    <Chart
       id="force"
-      viewBox="0 0 {chart.width} {chart.height}"
+      follows={if session.is_replaying { :latest_pointer } else { :no_pointer }}
       tabindex={if session.is_replaying { some(0) } else { none }}
       role={if session.is_replaying { "slider" } else { "img" }}
       aria-label="The force on the cup over time, in multiples of its weight"
       aria-valuemax={@last_moment}
       aria-valuenow={session.readout?.moment}
       aria-valuetext={session.readout.map(words.spoken)}
-      on.pointerdown={press(event)}
-      on.pointermove={if @holder == event.id { session.go_to(moment_under(event)) }}
-      on.pointerup={lift(event)}
-      on.pointercancel={lift(event)}
+      on.stroke={session.go_to(value.to.across.round().to_int_clamped())}
       on.keydown.left.prevent={session.go_by(-1)}
       on.keydown.right.prevent={session.go_by(1)}
       on.keydown.home.prevent={session.go_to(0)}
       on.keydown.end.prevent={session.go_to(tick_count)}
     >
-      <Timeline/>
       <rect
         class="breaking"
         x={chart.left}
@@ -99,7 +76,7 @@ pub view ForceChart() {
       } else if @recent.last() is some(entry) {
         <Lines trace={entry.trace}/>
       }
-    </svg>
+    </Chart>
   </figure>
 }
 

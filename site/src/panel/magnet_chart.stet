@@ -2,44 +2,28 @@
 import ../rules/battery { full_strength }
 import ../rules/plan { Mark, Slot, slot_count, ticks_per_slot }
 import ../session
-import ./chart { Gridline, Playhead, Timeline, x_of }
+import ./chart { Chart, Gridline, Playhead, Point, Stroke, x_of }
 import ./words { as_seconds }
 
 const notch = (chart.bottom - chart.top) / full_strength
 
 fn y_of(strength: Int) -> Int { chart.bottom - strength * notch }
 
-fn mark_under(event: PointerEvent) -> Mark {
-  scale = F64(chart.width) / max(event.width, 1.0)
-  slot = (event.x * scale - F64(chart.left)) / F64(ticks_per_slot)
-  strength = (F64(chart.bottom) - event.y * scale) / F64(notch)
+fn mark_at(point: Point) -> Mark {
   Mark {
-    slot: slot.to_int_clamped(0, slot_count - 1),
-    strength: strength.round().to_int_clamped(0, full_strength),
+    slot: (point.across / F64(ticks_per_slot)).to_int_clamped(0, slot_count - 1),
+    strength: (point.up / F64(notch)).round().to_int_clamped(0, full_strength),
   }
 }
 
 pub view MagnetChart() {
-  // Where each pointer that's down has got to, by its id.
-  var pens = Map<Int, Mark>()
   var cursor: Slot = 0
   live flat_at = session.drawing.runs_flat_at(session.cup.battery)
 
-  fn draw_to(event: PointerEvent, from: Mark? = none) {
-    mark = mark_under(event)
-    session.draw(from else mark, mark)
-    @pens[event.id] = mark
+  fn draw(stroke: Stroke) {
+    mark = mark_at(stroke.to)
+    session.draw(mark_at(stroke.from), mark)
     @cursor = mark.slot
-  }
-
-  fn press(event: PointerEvent) {
-    chart.hold(event)
-    if event.button == 0 { draw_to(event) }
-  }
-
-  fn lift(event: PointerEvent) {
-    chart.let_go(event)
-    _ = @pens.swap_remove(event.id)
   }
 
   fn nudge(change: Int) {
@@ -62,25 +46,21 @@ pub view MagnetChart() {
         }
       </span>
     </figcaption>
-    <svg
+    <Chart
       id="drawing"
-      viewBox="0 0 {chart.width} {chart.height}"
+      follows={:every_pointer}
       tabindex="0"
       role="slider"
       aria-label="The magnet's strength. Left and Right choose a time, and Up and Down change it."
       aria-valuemax={full_strength}
       aria-valuenow={session.drawing.strengths[@cursor]}
       aria-valuetext="{session.drawing.strengths[@cursor]} at {as_seconds(@cursor * ticks_per_slot)}"
-      on.pointerdown={press(event)}
-      on.pointermove={if @pens.get(event.id) is some(pen) { draw_to(event, from: pen) }}
-      on.pointerup={lift(event)}
-      on.pointercancel={lift(event)}
+      on.stroke={draw(value)}
       on.keydown.left.prevent={@cursor = max(@cursor - 1, 0)}
       on.keydown.right.prevent={@cursor = min(@cursor + 1, slot_count - 1)}
       on.keydown.up.prevent={nudge(1)}
       on.keydown.down.prevent={nudge(-1)}
     >
-      <Timeline/>
       for strength in [0, 5, 10, 15, 20] { <Gridline y={F64(y_of(strength))} label="{strength}"/> }
       <rect
         class="cursor"
@@ -92,7 +72,7 @@ pub view MagnetChart() {
       <Bars flat_at={@flat_at}/>
       <Outlines/>
       <Playhead/>
-    </svg>
+    </Chart>
   </figure>
 }
 
