@@ -11,7 +11,7 @@ import ./game/tour { acts }
 import ./physics/iron { Vec }
 import ./rules/plan { Mark }
 
-pub var world = Bench(acts[0].cup, acts[0].plan)
+pub var world = Bench.for_tour(acts[0].cup, acts[0].plan)
 var log = Logbook()
 var unplayed = Drafts()
 live saved = storage.slot("records", Records())
@@ -32,10 +32,11 @@ pub var replay: Replay? = none
 
 // It's always of the row that's marked.
 tested claim if @replay is some(open) {
-  @shown_row == open.row and @world.attempt.is_rehearsal and @world.phase == :mixing
+  @shown_row == open.row and @world.attempt.kind == :rehearsal and @world.phase == :mixing
 }
 
-pub live is_dropping = @world.attempt.is_players and @world.attempt.trace.verdict() is none
+pub live is_dropping =
+  @world.attempt.kind == :players_try and @world.attempt.trace.verdict() is none
 
 pub live is_touring = @touring is not none
 pub live is_replaying = @replay is not none
@@ -58,7 +59,7 @@ fn step_bench(pointer: Vec?) {
 
   @world.step(pointer)
   if @world.fresh_verdict() is not none { note(@world.attempt) }
-  if @world.attempt.is_rehearsal and edit @touring is some(shown) {
+  if @world.attempt.kind == :rehearsal and edit @touring is some(shown) {
     shown.act = (shown.act + 1) % acts.size
     perform(shown.act)
   }
@@ -66,7 +67,7 @@ fn step_bench(pointer: Vec?) {
 
 fn note(ended: Attempt) {
   if edit @touring is some(shown) { shown.log.add(ended) } else { @log.add(ended) }
-  if ended.is_players { @unplayed.forget(ended.plan) }
+  if ended.kind == :players_try { @unplayed.forget(ended.plan) }
   if earns_stars(ended) { save_catch(ended) }
 }
 
@@ -78,7 +79,7 @@ fn save_catch(ended: Attempt) {
 
 fn perform(act: Size) {
   @world.plan = acts[act].plan
-  @world.start_over(acts[act].cup)
+  @world.drop_for_tour(acts[act].cup)
 }
 
 pub fn toggle_tour() {
@@ -95,7 +96,7 @@ pub fn toggle_tour() {
 fn take_over() {
   if not @is_touring { return }
   @touring = none
-  @world.start_over(@cup, is_rehearsal: true)
+  @world.rehearse(@cup)
 }
 
 // A stroke shows at once, but a try that's under way only heeds what's ahead of its playhead.
@@ -122,7 +123,7 @@ pub fn open_replay(number: Int) {
   if @is_touring or @is_dropping { return }
   entry = @tries.first_where(other => other.number == number) else return
   (@shown_row, @replay) = (entry, Replay.of(entry))
-  @world.start_over(@cup, is_rehearsal: true)
+  @world.rehearse(@cup)
 }
 
 pub fn close_replay() { @replay = none }
@@ -162,6 +163,6 @@ pub fn bring_back_best() {
 pub fn choose(chosen: Cup) {
   take_over()
   show_row(none)
-  @world.start_over(chosen, is_rehearsal: true)
+  @world.rehearse(chosen)
   if @tries.last() is some(entry) { @world.plan = entry.plan }
 }

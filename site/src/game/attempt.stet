@@ -13,15 +13,16 @@ import ./still { Still }
 // The hoist lets go at this tick, so the magnet has a head start.
 pub const release_tick = 30
 
-// In a rehearsal, the magnet follows the drawing but the hoist never lets go.
+// The cup is dropped by the player or by the tour. In a rehearsal, the magnet follows the drawing
+// but the hoist never lets go.
+pub type Kind = players_try | tours_try | rehearsal
+
 // `plan` has each bar as it was when the playhead entered it, and those ahead as they last stood.
-// A try is the player's if they dropped the cup, and not the tour. It's stirred if the rod has
-// been in the oil at any of its ticks. `stills` has each moment so far of a try of the player's:
-// the playhead setting off, and the end of each tick. It's empty for any other.
+// It's stirred if the rod has been in the oil at any of its ticks. `stills` has each moment so far:
+// the playhead setting off, and the end of each tick.
 pub type Attempt {
   pub readonly cup: Cup,
-  pub readonly is_rehearsal: Bool,
-  pub readonly is_players: Bool = false,
+  pub readonly kind: Kind,
   pub readonly is_stirred: Bool = false,
   pub readonly battery: Battery,
   pub readonly trace: Trace,
@@ -36,14 +37,16 @@ pub type Attempt {
   claim @battery.capacity == @cup.battery
   claim @trace.limit == @cup.limit
   // A rehearsal or the tour's try never turns into the player's.
-  claim not (@is_rehearsal and @is_players)
-  claim every method {
-    @cup == old @cup and @is_rehearsal == old @is_rehearsal and @is_players == old @is_players
-  }
+  claim every method { @cup == old @cup and @kind == old @kind }
   // Nothing before the playhead sets off counts as stirring, and no stirring is forgotten.
   claim not (@is_stirred and @trace.samples.is_empty())
   claim every method { @is_stirred or not old @is_stirred }
-  claim @stills.is_empty() or (@is_players and are_stills_of(@stills, @trace.samples))
+  // A try of the player's keeps a still of each moment once it has set off, and nothing else does.
+  claim if @kind == :players_try {
+    are_stills_of(@stills, @trace.samples) or (@stills.is_empty() and @trace.samples.is_empty())
+  } else {
+    @stills.is_empty()
+  }
 
 // There's a still for each moment, with the platform where the trace has it.
 pub spec fn are_stills_of(stills: [Frozen<Still>], samples: [Sample]) -> Bool {
@@ -51,17 +54,30 @@ pub spec fn are_stills_of(stills: [Frozen<Still>], samples: [Sample]) -> Bool {
     and every tick, sample in samples { stills[tick + 1].platform == sample.platform }
 }
 
-pub fn Attempt.new(cup: Cup, is_rehearsal: Bool = false) -> Attempt {
-  claim result.cup == cup and result.is_rehearsal == is_rehearsal and not result.is_players
+fn fresh(cup: Cup, kind: Kind) -> Attempt {
+  claim result.cup == cup and result.kind == kind
   claim result.trace.samples.is_empty() and result.battery.charge == cup.battery
 
-  Attempt { cup, is_rehearsal, battery: Battery(cup.battery), trace: Trace(cup.limit) }
+  Attempt { cup, kind, battery: Battery(cup.battery), trace: Trace(cup.limit) }
 }
 
+// Each kind has a function of its own, so that app.stet can claim who begins the player's tries.
 pub fn Attempt.by_player(cup: Cup) -> Attempt {
-  claim result.cup == cup and result.is_players and result.trace.samples.is_empty()
+  claim result.cup == cup and result.kind == :players_try and result.trace.samples.is_empty()
 
-  Attempt { ..Attempt(cup), is_players: true }
+  fresh(cup, :players_try)
+}
+
+pub fn Attempt.by_tour(cup: Cup) -> Attempt {
+  claim result.cup == cup and result.kind == :tours_try and result.trace.samples.is_empty()
+
+  fresh(cup, :tours_try)
+}
+
+pub fn Attempt.rehearsal(cup: Cup) -> Attempt {
+  claim result.cup == cup and result.kind == :rehearsal and result.trace.samples.is_empty()
+
+  fresh(cup, :rehearsal)
 }
 
 pub fn Attempt.ticks(self) -> Size { @trace.samples.size }
@@ -69,17 +85,18 @@ pub fn Attempt.ticks(self) -> Size { @trace.samples.size }
 // The bar that the playhead is in, which it enters as soon as the one before has been played.
 pub fn Attempt.playing_slot(self) -> Size { @ticks() / ticks_per_slot }
 
-// Keeps moment 0, which starts the keeping of stills.
+// A try of the player's keeps moment 0 here, so it has to set off before its first step.
 pub fn Attempt.set_off(edit self, rig: Rig, rod: Vec?) {
   require @trace.samples.is_empty()
-  claim if @is_players { @stills.size == 1 and @stills[0].shows(rig, rod) }
+  claim if @kind == :players_try { @stills.size == 1 and @stills[0].shows(rig, rod) }
 
-  if @is_players { @stills = [Frozen.of(Still(rig, rod))] }
+  if @kind == :players_try { @stills = [Frozen.of(Still(rig, rod))] }
 }
 
 // `drawing` is what's on the chart now.
 pub fn Attempt.step(edit self, edit rig: Rig, drawing: Plan, rod: Vec? = none) {
   require @trace.verdict() is none
+  require @kind != :players_try or @stills.size == @ticks() + 1
 
   // Once the playhead has set off, only the bars that begin ahead of it follow the chart.
   claim every slot in 0..slot_count {
@@ -109,8 +126,8 @@ pub fn Attempt.step(edit self, edit rig: Rig, drawing: Plan, rod: Vec? = none) {
     and @trace.samples == old @trace.samples + [sample]
     and is_reading_of(sample, rig)
 
-  // A try that keeps stills gains one of this tick's end, and the others stay as they were.
-  claim if not (old @stills).is_empty() {
+  // A try of the player's gains a still of this tick's end, and the others stay as they were.
+  claim if @kind == :players_try {
     @stills.last() is some(taken)
       and identical(@stills, old @stills + [taken])
       and taken.shows(rig, rod)
@@ -120,9 +137,9 @@ pub fn Attempt.step(edit self, edit rig: Rig, drawing: Plan, rod: Vec? = none) {
   claim before Rig.step(_, drive) {
     match drive.support {
       :hoisted(height) =>
-        (old @is_rehearsal or old @ticks() < 30) and height == start_height(old @cup)
+        (old @kind == :rehearsal or old @ticks() < 30) and height == start_height(old @cup)
       :loose(mass) =>
-        not old @is_rehearsal and old @ticks() >= 30 and mass == (old @cup).mass_at(old @ticks())
+        old @kind != :rehearsal and old @ticks() >= 30 and mass == (old @cup).mass_at(old @ticks())
     }
   }
 
@@ -134,7 +151,7 @@ pub fn Attempt.step(edit self, edit rig: Rig, drawing: Plan, rod: Vec? = none) {
   force = (rig.felt * 100.0).round().to_int_clamped()
   @trace.record(Sample { strength, force, platform: rig.bath.platform })
   if rod is not none { @is_stirred = true }
-  if not @stills.is_empty() {
+  if @kind == :players_try {
     @stills.push(Frozen.of(Still(rig, rod, snaps: @snap_finder.step(rig, strength > 0))))
   }
 }
@@ -147,7 +164,7 @@ spec fn is_reading_of(sample: Sample, rig: Rig) -> Bool {
 }
 
 pub fn Attempt.support(self) -> Support {
-  if @is_rehearsal or @ticks() < release_tick {
+  if @kind == :rehearsal or @ticks() < release_tick {
     :hoisted(start_height(@cup))
   } else {
     :loose(@cup.mass_at(@ticks()))

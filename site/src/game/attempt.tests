@@ -1,23 +1,28 @@
 import ./playing { play, rehearsed }
 
 test "too soft a catch hits bottom" {
-  expect play(:canteen, Plan.steady(each(0, 2, 5))).attempt().trace.verdict() == :bottomed
+  expect play(:tours_try, :canteen, Plan.steady(each(0, 2, 5))).attempt().trace.verdict()
+    == :bottomed
 }
 
 // These columns are still pushing hard enough to lift the platform again as it meets the stops.
 test "a platform that only grazes the stops has hit bottom" {
   (start, early, late, ticks) = each((12, 7, 9, 289), (5, 6, 10, 292))
-  attempt =
-    play(:willow, Plan.through([(start, early), (27, early), (28, late), (35, late)])).attempt()
+  attempt = play(:tours_try, :willow, Plan.through([
+    (start, early),
+    (27, early),
+    (28, late),
+    (35, late),
+  ])).attempt()
   expect attempt.trace.verdict() == :bottomed and attempt.ticks() == ticks
 }
 
 test "too stiff a catch breaks the cup" {
-  expect play(:canteen, Plan.steady(20)).attempt().trace.verdict() == :shattered
+  expect play(:tours_try, :canteen, Plan.steady(20)).attempt().trace.verdict() == :shattered
 }
 
 test "in between, the cup is caught, for exactly what the drawing costs" {
-  attempt = play(:canteen, Plan.steady(9)).attempt()
+  attempt = play(:tours_try, :canteen, Plan.steady(9)).attempt()
   expect attempt.trace.verdict() == :caught
   expect attempt.battery.spent == 9 * 360
 }
@@ -30,14 +35,14 @@ test "the magnet goes off when the battery runs flat, in a rehearsal too" {
 
 test "the platform meets the oil when the chart says that it will" {
   cup = each(Cup.canteen, Cup.willow)
-  samples = play(cup, Plan.steady(0)).attempt().trace.samples
+  samples = play(:tours_try, cup, Plan.steady(0)).attempt().trace.samples
   expect samples.find_where(sample => sample.platform < 320_000) == splash_tick(cup)
 }
 
 test "ballast changes nothing until it lands, and then presses the platform down" {
   (plain, loaded) = (
-    play(:canteen, Plan.steady(7)).attempt().trace,
-    play(:imperial, Plan.steady(7)).attempt().trace,
+    play(:tours_try, :canteen, Plan.steady(7)).attempt().trace,
+    play(:tours_try, :imperial, Plan.steady(7)).attempt().trace,
   )
   expect loaded.samples[..240] == plain.samples[..240]
   expect loaded.samples[280].platform < plain.samples[280].platform - 5000
@@ -57,20 +62,20 @@ fn thrifty_plan(cup: Cup) -> Plan {
 test "every cup can be caught for three stars" {
   set_time_limit(2m)
   cup = each(Cup.all)
-  attempt = play(cup, thrifty_plan(cup)).attempt()
+  attempt = play(:tours_try, cup, thrifty_plan(cup)).attempt()
   expect attempt.trace.verdict() == :caught
   expect cup.stars_for(attempt.battery.spent) == 3
 }
 
 test "switching the magnet off doesn't kick the cup" {
-  samples = play(:canteen, Plan.through([(0, 9), (29, 9)])).attempt().trace.samples
+  samples = play(:tours_try, :canteen, Plan.through([(0, 9), (29, 9)])).attempt().trace.samples
   expect samples[300..320].all(sample => sample.force <= samples[299].force)
-  expect play(:kintsugi, Plan.steady(9)).attempt().trace.verdict() == :bottomed
+  expect play(:tours_try, :kintsugi, Plan.steady(9)).attempt().trace.verdict() == :bottomed
 }
 
 test "a bar stops following the chart as soon as it's lit, in a rehearsal too" {
   (redrawn_at, bars_kept) = each((0, 0), (1, 1), (9, 1), (10, 2), (11, 2), (19, 2), (20, 3))
-  var attempt = Attempt(:canteen, is_rehearsal: each(false, true)), rig = Rig(38.0)
+  var attempt = fresh(:canteen, each(Kind.tours_try, Kind.rehearsal)), rig = Rig(38.0)
   for tick in 0..40 {
     attempt.step(edit rig, Plan.steady(if tick < redrawn_at { 8 } else { 3 }))
   }
@@ -84,7 +89,7 @@ test "a bar stops following the chart as soon as it's lit, in a rehearsal too" {
 // under the saucer passes on 9% of a change each tick, and that's undone here.
 test "the forces in a trace account for how the platform slowed down" {
   (cup, strength) = each((Cup.canteen, 9), (Cup.celadon, 5), (Cup.imperial, 9))
-  samples = play(cup, Plan.steady(strength)).attempt().trace.samples
+  samples = play(:tours_try, cup, Plan.steady(strength)).attempt().trace.samples
   expect samples.size == 360
   var speed = 0.0
   for tick in release_tick..359 {

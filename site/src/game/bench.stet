@@ -32,31 +32,45 @@ pub type Bench {
   claim match @phase {
     :mixing | :settling => @attempt.trace.samples.is_empty()
     :running => @attempt.trace.verdict() is none
-    :ended(verdict) => @attempt.trace.verdict() == some(verdict) and not @attempt.is_rehearsal
+    :ended(verdict) => @attempt.trace.verdict() == some(verdict) and @attempt.kind != :rehearsal
   }
   // Every try of the player's can be replayed.
-  claim if @attempt.is_players and @phase is :running | :ended(_) { not @attempt.stills.is_empty() }
+  claim if @attempt.kind == :players_try and @phase is :running | :ended(_) {
+    not @attempt.stills.is_empty()
+  }
 
-pub fn Bench.new(cup: Cup, take plan: Plan, is_rehearsal: Bool = false) -> Bench {
-  Bench { plan, rig: Rig(start_height(cup)), attempt: Attempt(cup, is_rehearsal) }
+// The page opens with the tour's first try, which needs no mixing.
+pub fn Bench.for_tour(cup: Cup, take plan: Plan) -> Bench {
+  Bench { plan, rig: Rig(start_height(cup)), attempt: Attempt.by_tour(cup) }
 }
 
 pub fn Bench.cup(self) -> Cup { @attempt.cup }
 
-// Gives up whatever is going on, and gets ready for the tour's drop or a rehearsal with this cup.
-pub fn Bench.start_over(edit self, cup: Cup, is_rehearsal: Bool = false) {
-  claim identical(@attempt, Attempt(cup, is_rehearsal)) and @phase == :mixing and @plan == old @plan
+// Gives up whatever is going on, and mixes the beads for the next run through the drawing.
+fn Bench.start_over(edit self, take next: Attempt) {
+  require next.trace.samples.is_empty()
 
-  (@attempt, @phase, @phase_ticks) = (Attempt(cup, is_rehearsal), :mixing, 0)
+  (@attempt, @phase, @phase_ticks) = (next, :mixing, 0)
 }
 
-// The same, for a drop that the player has asked for.
+pub fn Bench.rehearse(edit self, cup: Cup) {
+  claim identical(@attempt, Attempt.rehearsal(cup)) and @phase == :mixing and @plan == old @plan
+
+  @start_over(Attempt.rehearsal(cup))
+}
+
+pub fn Bench.drop_for_tour(edit self, cup: Cup) {
+  claim identical(@attempt, Attempt.by_tour(cup)) and @phase == :mixing and @plan == old @plan
+
+  @start_over(Attempt.by_tour(cup))
+}
+
 pub fn Bench.drop_for_player(edit self) {
   claim identical(@attempt, Attempt.by_player(old @cup()))
     and @phase == :mixing
     and @plan == old @plan
 
-  (@attempt, @phase, @phase_ticks) = (Attempt.by_player(@cup()), :mixing, 0)
+  @start_over(Attempt.by_player(@cup()))
 }
 
 // The strength that the magnet had in the last tick.
@@ -102,22 +116,22 @@ pub fn Bench.step(edit self, pointer: Vec? = none) {
   claim before Attempt.step(_, _, drawing) { drawing == old @plan }
   claim @plan == old @plan and @cup() == old @cup()
   claim (@fresh_verdict() is not none)
-    == (old @phase is :running and @phase is not :running and not old @attempt.is_rehearsal)
+    == (old @phase is :running and @phase is not :running and old @attempt.kind != :rehearsal)
 
   // A try is never swapped for another with a fresh battery, and only the solver moves its beads.
-  claim if old @phase is :running and not old @attempt.is_rehearsal {
-    @attempt.ticks() == old @attempt.ticks() + 1 and @attempt.is_players == old @attempt.is_players
+  claim if old @phase is :running and old @attempt.kind != :rehearsal {
+    @attempt.ticks() == old @attempt.ticks() + 1 and @attempt.kind == old @attempt.kind
   }
 
   // Pressing on the bath stirs a try while it's running, and not once it has its verdict.
-  claim if old @phase is :running and not old @attempt.is_rehearsal {
+  claim if old @phase is :running and old @attempt.kind != :rehearsal {
     @attempt.is_stirred == (old @attempt.is_stirred or pointer is not none)
   }
 
   claim if old @phase is :ended(_) and @phase is :ended(_) { identical(@attempt, old @attempt) }
 
   // At each moment of a try of the player's, it keeps a still of the bench as that's then drawn.
-  claim if @attempt.is_players and (@phase is :running or @fresh_verdict() is not none) {
+  claim if @attempt.kind == :players_try and (@phase is :running or @fresh_verdict() is not none) {
     @attempt.stills[@attempt.ticks()].shows(@rig, @rod) and every moment in 0..@attempt.ticks() {
       identical(@attempt.stills[moment], (old @attempt).stills[moment])
     }
@@ -135,7 +149,7 @@ pub fn Bench.step(edit self, pointer: Vec? = none) {
     :running => @run()
     :ended(verdict) => {
       @rig.step(Drive { support: @support(), rod: @rod })
-      if @phase_ticks == ticks_to_show(verdict) { @start_over(@cup(), is_rehearsal: true) }
+      if @phase_ticks == ticks_to_show(verdict) { @rehearse(@cup()) }
     }
     :mixing => {
       @rig.step(Drive { support: @support(), churn: min(F64(@phase_ticks) / 10.0, 1.0), rod: @rod })
@@ -159,8 +173,8 @@ fn Bench.run(edit self) {
   @attempt.step(edit @rig, @plan, @rod)
   verdict = @attempt.trace.verdict() else return
   @phase_ticks = 0
-  if @attempt.is_rehearsal {
-    (@attempt, @phase) = (Attempt(@attempt.cup, is_rehearsal: true), :mixing)
+  if @attempt.kind == :rehearsal {
+    (@attempt, @phase) = (Attempt.rehearsal(@attempt.cup), :mixing)
   } else {
     @phase = :ended(verdict)
   }

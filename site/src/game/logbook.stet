@@ -1,7 +1,7 @@
 // The tries that have been made so far.
 import ../rules/plan { Plan }
 import ../rules/trace { Trace, Verdict, is_played_from }
-import ./attempt { Attempt, are_stills_of }
+import ./attempt { Attempt, Kind, are_stills_of }
 import ./cups { Cup }
 import ./still { Still }
 
@@ -10,6 +10,7 @@ const most_entries = 60
 pub type Entry {
   pub readonly key number: Int,
   pub readonly cup: Cup,
+  pub readonly kind: Kind,
   pub readonly plan: Plan,
   pub readonly trace: Trace,
   pub readonly verdict: Verdict,
@@ -22,8 +23,12 @@ pub type Entry {
   claim @spent == @trace.samples.sum(sample => Int(sample.strength))
   // The verdict is the trace's, by this cup's own limit.
   claim @trace.verdict() == some(@verdict) and @trace.limit == @cup.limit
-  // A row of the tour's has no stills.
-  claim @stills.is_empty() or are_stills_of(@stills, @trace.samples)
+  // A row of the player's has a still of each moment, and one of the tour's has none.
+  claim if @kind == :players_try {
+    are_stills_of(@stills, @trace.samples)
+  } else {
+    @stills.is_empty()
+  }
 
 // The oldest entry comes first.
 pub type Logbook { pub readonly entries: List<Entry> = [] }
@@ -38,6 +43,7 @@ pub fn Logbook.new() -> Logbook { Logbook {} }
 pub fn Logbook.add(edit self, attempt: Attempt) {
   claim @entries.last() is some(entry)
     and entry.cup == attempt.cup
+    and entry.kind == attempt.kind
     and entry.plan == attempt.plan
     and entry.trace == attempt.trace
     and entry.is_stirred == attempt.is_stirred
@@ -52,6 +58,7 @@ pub fn Logbook.add(edit self, attempt: Attempt) {
   @entries.push(Entry {
     number,
     cup: attempt.cup,
+    kind: attempt.kind,
     plan: attempt.plan,
     trace: attempt.trace,
     verdict,

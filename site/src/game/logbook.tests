@@ -6,7 +6,7 @@ import ./playing { play }
 
 test "a long session forgets its oldest tries, and goes on counting" {
   var log = Logbook()
-  played = play(:canteen, Plan.steady(20))
+  played = play(:tours_try, :canteen, Plan.steady(20))
   for _ in 0..70 { log.add(played.attempt()) }
   expect log.entries.map(entry => entry.number) == List.filled_by(60, k => k + 11)
 }
@@ -20,7 +20,7 @@ test "whatever is drawn during a try, its entry has the bars that it met, and th
   (weakest, choices) = each((4, 11), (0, 4), (7, 2))
   cup = Cup.all[seed % Cup.all.size]
   var rng = random.new(seed)
-  played = play(cup, Plan.steady(8), hand: (edit bench) => {
+  played = play(:tours_try, cup, Plan.steady(8), hand: (edit bench) => {
     if rng.below(3) == 0 {
       ends =
         List.filled_by(2, _ => Mark { slot: rng.below(36), strength: weakest + rng.below(choices) })
@@ -31,7 +31,7 @@ test "whatever is drawn during a try, its entry has the bars that it met, and th
   })
 
   entry = played.row()
-  again = play(cup, entry.plan).bench()
+  again = play(:tours_try, cup, entry.plan).bench()
   expect again.attempt.trace == entry.trace
   expect again.fresh_verdict() == entry.verdict and again.attempt.battery.spent == entry.spent
 
@@ -50,7 +50,7 @@ fn pointer_at(tick: Int) -> Vec? {
 test "a row of the player's keeps each moment of its try, with the rod as it was" {
   set_time_limit(2m)
   var tick = -1
-  played = play(:canteen, Plan.steady(20), is_players: true, hand: (edit _) => {
+  played = play(:players_try, :canteen, Plan.steady(20), hand: (edit _) => {
     tick += 1
     pointer_at(tick)
   })
@@ -62,8 +62,13 @@ test "a row of the player's keeps each moment of its try, with the rod as it was
 }
 
 test "the tour's tries and the rehearsals keep no stills" {
-  var bench = Bench(:canteen, Plan.steady(20))
-  bench.start_over(:canteen, is_rehearsal: each(false, true))
+  var bench = Bench.for_tour(:canteen, Plan.steady(20))
+  if each(Kind.tours_try, Kind.rehearsal) == :tours_try {
+    bench.drop_for_tour(:canteen)
+  } else {
+    bench.rehearse(:canteen)
+  }
+
   while bench.attempt.ticks() < 3 { bench.step() }
   expect bench.attempt.stills.is_empty()
 }

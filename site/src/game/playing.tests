@@ -2,7 +2,7 @@
 import ../physics/iron { Vec }
 import ../physics/rig { Rig }
 import ../rules/plan { Plan, tick_count }
-import ./attempt { Attempt, start_height }
+import ./attempt { Attempt, Kind, start_height }
 import ./bench { Bench }
 import ./cups { Cup }
 import ./logbook { Entry, Logbook }
@@ -16,14 +16,16 @@ pub fn hands_off(edit _bench: Bench) -> Vec? { none }
 // Plays a try to its verdict, or else to the moment `until`. The player's begins with a mixing.
 // Before each tick, `hand` may draw on the chart, and says where it's pressing on the bath.
 pub fn play(
+  kind: Kind,
   cup: Cup,
   plan: Plan,
-  is_players: Bool = false,
   until: Int = tick_count,
   hand: fn(edit Bench) -> Vec? = hands_off,
 ) -> Played {
-  var bench = Bench(cup, plan)
-  if is_players { bench.drop_for_player() }
+  require kind != :rehearsal
+
+  var bench = Bench.for_tour(cup, plan)
+  if kind == :players_try { bench.drop_for_player() }
   while bench.phase is not :running { bench.step(hand(edit bench)) }
 
   var moments: List<Bench> = [bench]
@@ -49,7 +51,7 @@ pub fn Played.replay(self) -> Replay { Replay.of(@row()) else panic("the row has
 
 // A bench forgets a rehearsal as it ends, so this runs a whole one without a bench.
 pub fn rehearsed(cup: Cup, plan: Plan) -> Attempt {
-  var attempt = Attempt(cup, is_rehearsal: true), rig = Rig(start_height(cup))
+  var attempt = Attempt.rehearsal(cup), rig = Rig(start_height(cup))
   while attempt.trace.verdict() is none { attempt.step(edit rig, plan) }
   attempt
 }

@@ -35,14 +35,16 @@ pub fn earns_stars(attempt: Attempt) -> Bool {
   // The player dropped the cup and left the bath alone, and it stayed whole and off the stops for
   // all six seconds.
   claim result
-    == (attempt.is_players
+    == (attempt.kind == :players_try
       and not attempt.is_stirred
       and attempt.trace.samples.size == 360
       and every sample in attempt.trace.samples {
         sample.force <= attempt.cup.limit and sample.platform > 140_000
       })
 
-  attempt.is_players and not attempt.is_stirred and attempt.trace.verdict() is some(:caught)
+  attempt.kind == :players_try
+    and not attempt.is_stirred
+    and attempt.trace.verdict() is some(:caught)
 }
 
 pub fn Records.note(edit self, attempt: Attempt) {

@@ -14,13 +14,13 @@ test "a wasteful catch doesn't take away the stars of a thrifty one" {
 test "stars come from the player's own catch, and from nothing short of it" {
   var records = Records()
   sevens = Plan.steady(7)
-  records.note(play(:canteen, sevens).attempt())
+  records.note(play(:tours_try, :canteen, sevens).attempt())
   records.note(rehearsed(:canteen, sevens))
   for strength in [0, 20] {
-    records.note(play(:canteen, Plan.steady(strength), is_players: true).attempt())
+    records.note(play(:players_try, :canteen, Plan.steady(strength)).attempt())
   }
 
-  caught = play(:canteen, sevens, is_players: true)
+  caught = play(:players_try, :canteen, sevens)
   records.note(caught.moments[359].attempt)
   expect records == Records()
 

@@ -28,15 +28,15 @@ pub type Replay {
   // No control changes what there is to see.
   claim every method { identical(@row, old @row) }
 
-// It's none for a row of the tour's, which keeps no stills.
+// Only the player's tries can be replayed.
 pub fn Replay.of(take row: Entry) -> Replay? {
   claim match result {
     some(opened) =>
       identical(opened.row, row) and opened.moment == 0 and opened.is_playing and not opened.is_slow
-    none => row.stills.is_empty()
+    none => row.kind != :players_try and row.stills.is_empty()
   }
 
-  if row.stills.is_empty() { none } else { Replay { row } }
+  if row.kind == :players_try { Replay { row } } else { none }
 }
 
 pub fn Replay.last_moment(self) -> Size { @row.trace.samples.size }

@@ -15,7 +15,7 @@ fn figures_at(edit shown: Replay, moment: Int) -> List<Int> {
 
 test "a replay plays a moment a tick, or one in four, and pauses at the last" {
   set_time_limit(2m)
-  var shown = play(:canteen, Plan.steady(20), is_players: true).replay()
+  var shown = play(:players_try, :canteen, Plan.steady(20)).replay()
   for _ in 0..131 { shown.step() }
   expect shown.moment == 131 and shown.is_playing
   for _ in 0..5 { shown.step() }
@@ -42,7 +42,7 @@ fn play_for(edit shown: Replay, ticks: Size) -> List<(Int, Int)> {
 
 test "between two moments, a pause goes back to the last, and full speed goes on to the next" {
   set_time_limit(2m)
-  var shown = play(:canteen, Plan.steady(20), is_players: true).replay()
+  var shown = play(:players_try, :canteen, Plan.steady(20)).replay()
   shown.set_slow(true)
   shown.go_to(110)
   expect play_for(edit shown, 2) == [(110, 1), (110, 2)]
@@ -65,7 +65,7 @@ test "between two moments, a pause goes back to the last, and full speed goes on
 
 test "a shattered cup's figures, at its first and last moments and beyond them" {
   set_time_limit(2m)
-  var shown = play(:canteen, Plan.steady(20), is_players: true).replay()
+  var shown = play(:players_try, :canteen, Plan.steady(20)).replay()
   expect [132, 133].all(moment => figures_at(edit shown, moment) == [266, 20, 159, 294, 1360])
   expect figures_at(edit shown, 120) == [54, 20, 173, 157, 1600]
   expect [0, -1].all(moment => figures_at(edit shown, moment) == [100, 0, 240, 0, 4000])
@@ -73,7 +73,7 @@ test "a shattered cup's figures, at its first and last moments and beyond them" 
 
 test "the peak is the first of two equal moments, and a battery runs flat when it did" {
   set_time_limit(2m)
-  var shown = play(:canteen, Plan.steady(12), is_players: true).replay()
+  var shown = play(:players_try, :canteen, Plan.steady(12)).replay()
   expect shown.peak_moment() == 159
   expect [159, 160].map(moment => figures_at(edit shown, moment)[0]) == [256, 256]
   [_, strength, height, _, charge] = figures_at(edit shown, 159) else panic("there are five")
@@ -89,7 +89,7 @@ fn places_in(bath: Bath) -> List<Vec> {
 
 test "the bead that moves farthest from moment 9 to 10 goes in four equal steps along one line" {
   set_time_limit(2m)
-  var shown = play(:canteen, Plan.steady(20), is_players: true).replay()
+  var shown = play(:players_try, :canteen, Plan.steady(20)).replay()
   shown.set_slow(true)
   shown.go_to(9)
   var pictures: List<List<Vec>> = [places_in(shown.bath())]
@@ -110,7 +110,7 @@ test "the bead that moves farthest from moment 9 to 10 goes in four equal steps 
 test "however a moment is reached, it has the try's own beads, gauge and battery" {
   set_time_limit(5m)
   (cup, strength) = each((Cup.imperial, 8), (Cup.celadon, 4), (Cup.kintsugi, 0))
-  played = play(cup, Plan.steady(strength), is_players: true)
+  played = play(:players_try, cup, Plan.steady(strength))
   var shown = played.replay(), rng = random.new(strength)
   for _ in 0..500 {
     match rng.below(6) {
@@ -135,5 +135,5 @@ test "however a moment is reached, it has the try's own beads, gauge and battery
 }
 
 test "a row of the tour's can't be replayed" {
-  expect Replay.of(play(:canteen, Plan.steady(20)).row()) is none
+  expect Replay.of(play(:tours_try, :canteen, Plan.steady(20)).row()) is none
 }

@@ -6,7 +6,7 @@ import ./words
 fn activity(bench: Bench) -> Text {
   if session.is_touring { return "Playing by itself. Draw to take over." }
   if bench.phase is :mixing | :settling { return "Mixing the beads" }
-  if bench.attempt.is_rehearsal { "Rehearsing your drawing" } else { "Dropping" }
+  if bench.attempt.kind == :rehearsal { "Rehearsing your drawing" } else { "Dropping" }
 }
 
 pub view Caption() {
@@ -26,11 +26,11 @@ pub view Caption() {
         <div class="verdict">
           <h2 class={verdict.name}>
             {words.headline(verdict)}
-            if verdict == :caught and not session.is_touring and not entry.is_stirred {
+            if verdict == :caught and entry.kind == :players_try and not entry.is_stirred {
               <span class="stars">" {words.as_stars(entry.cup.stars_for(entry.spent))}"</span>
             }
           </h2>
-          <p>{words.explanation(entry, session.is_touring)}</p>
+          <p>{words.explanation(entry)}</p>
         </div>
       } else {
         <p class="activity">{activity(session.world)}</p>

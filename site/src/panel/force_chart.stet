@@ -70,7 +70,7 @@ pub view ForceChart() {
       if session.shown_row is some(entry) {
         <Lines trace={entry.trace}/>
         if session.is_replaying { <Playhead/> }
-      } else if not session.world.attempt.is_rehearsal {
+      } else if session.world.attempt.kind != :rehearsal {
         <Lines trace={session.world.attempt.trace}/>
         <Playhead/>
       } else if @recent.last() is some(entry) {

@@ -47,8 +47,8 @@ pub table headline(verdict: Verdict) -> Str {
 // This near the stops, it's the packed beads that break a cup, and a weaker magnet won't help.
 fn is_near_stops(platform: Int) -> Bool { platform - bath.stop_height <= 6 * bath.diameter }
 
-pub fn explanation(entry: Entry, is_tours: Bool) -> Text {
-  if entry.is_stirred and is_tours { return "You stirred the bath." }
+pub fn explanation(entry: Entry) -> Text {
+  if entry.is_stirred and entry.kind == :tours_try { return "You stirred the bath." }
   if entry.is_stirred {
     return "You stirred the bath, so this try doesn't count. Drop again to test the drawing."
   }

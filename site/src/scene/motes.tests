@@ -1,8 +1,8 @@
 import ../rules/plan { Plan }
 
 fn kinds_seen(plan: Plan) -> List<Kind> {
-  var bench = Bench(:canteen, plan), motes = Motes(), seen = List<Kind>()
-  while not bench.attempt.is_rehearsal {
+  var bench = Bench.for_tour(:canteen, plan), motes = Motes(), seen = List<Kind>()
+  while bench.attempt.kind != :rehearsal {
     bench.step()
     motes.step(bench)
     for mote in motes.all {

@@ -27,7 +27,7 @@ test "each moment of a replay is seen just as it was in the try, going either wa
   set_time_limit(5m)
   (cup, strength, is_stirred) =
     each((Cup.imperial, 8, false), (Cup.imperial, 20, false), (Cup.canteen, 7, true))
-  played = play(cup, Plan.steady(strength), is_players: true, hand: (edit bench) => {
+  played = play(:players_try, cup, Plan.steady(strength), hand: (edit bench) => {
     if is_stirred { sweep(edit bench) } else { none }
   })
 
@@ -50,7 +50,7 @@ test "each moment of a replay is seen just as it was in the try, going either wa
 
 test "nothing lingers from the ending, from another moment, or from a replay that's closed" {
   set_time_limit(2m)
-  played = play(:canteen, Plan.steady(20), is_players: true)
+  played = play(:players_try, :canteen, Plan.steady(20))
   var replay = played.replay(), scene = copy scenes_of(played)[132]
   expect scene.wreck is not none
   for _ in 0..130 {
@@ -60,7 +60,7 @@ test "nothing lingers from the ending, from another moment, or from a replay tha
 
   expect scene.wreck is none and not sparks_in(scene).is_empty()
   var closed = copy scene
-  closed.step(Bench(:canteen, Plan.steady(0)))
+  closed.step(Bench.for_tour(:canteen, Plan.steady(0)))
   expect closed.motes.all.is_empty()
 
   // The replay starts afresh, is paused, or jumps.
@@ -90,14 +90,14 @@ fn glide_from(edit replay: Replay, moment: Int, ticks: Size) -> List<Sight> {
 
 test "the platform glides from one moment to the next" {
   set_time_limit(2m)
-  var replay = play(:canteen, Plan.steady(20), is_players: true).replay()
+  var replay = play(:players_try, :canteen, Plan.steady(20)).replay()
   expect glide_from(edit replay, 110, 4).map(seen => (seen.platform - 14.0).to_fixed(2))
     == ["18.63", "18.60", "18.56", "18.53"]
 }
 
 test "a pause between two moments leaves the same scene as a jump to the first" {
   set_time_limit(2m)
-  played = play(:canteen, Plan.steady(20), is_players: true)
+  played = play(:players_try, :canteen, Plan.steady(20))
   moment = each(110, 125)
   var replay = played.replay(), scene = Scene(), jumped = Scene()
   replay.go_to(moment)
@@ -116,7 +116,7 @@ test "a pause between two moments leaves the same scene as a jump to the first" 
 
 test "a column that parts or meets between two moments is gold only while it's seen to touch" {
   set_time_limit(2m)
-  var replay = play(:canteen, Plan.steady(8), is_players: true).replay()
+  var replay = play(:players_try, :canteen, Plan.steady(8)).replay()
   var changes = 0
   for moment in 170..190 {
     marks = glide_from(edit replay, moment, 2)[1].looks.map(look => look.is_bearing)
@@ -129,12 +129,12 @@ test "a column that parts or meets between two moments is gold only while it's s
 
 test "the gauge's needle glides, even to its stop when the platform hits bottom" {
   set_time_limit(2m)
-  var shattered = play(:canteen, Plan.steady(20), is_players: true).replay()
+  var shattered = play(:players_try, :canteen, Plan.steady(20)).replay()
   expect glide_from(edit shattered, 31, 2)[1].felt.to_fixed(2) == "0.87"
   expect shattered.readout().force == 91
 
   // The force goes from 0.90 to 12.84, and the needle stops at 3.1.
-  var bottomed = play(:canteen, Plan.steady(0), is_players: true).replay()
+  var bottomed = play(:players_try, :canteen, Plan.steady(0)).replay()
   expect glide_from(edit bottomed, 208, 4).map(seen => seen.felt.to_fixed(2))
     == ["1.45", "2.00", "2.55", "12.84"]
 }
@@ -145,7 +145,7 @@ fn falls_in(sights: [Sight]) -> List<Text> {
 
 test "the late weights glide down, and stay on the platform once they've landed" {
   set_time_limit(2m)
-  var replay = play(:imperial, Plan.steady(8), is_players: true).replay()
+  var replay = play(:players_try, :imperial, Plan.steady(8)).replay()
   falls = falls_in(glide_from(edit replay, 234, 8))
   expect [falls[3], falls[5], falls[7]] == ["4.50", "4.05", "3.60"]
   landing = falls_in(glide_from(edit replay, 239, 6))
@@ -154,7 +154,7 @@ test "the late weights glide down, and stay on the platform once they've landed"
 
 test "late weights that are called off stay where they were until the last moment" {
   set_time_limit(2m)
-  played = play(:imperial, Plan.steady(0), is_players: true)
+  played = play(:players_try, :imperial, Plan.steady(0))
   var replay = played.replay()
   glided = glide_from(edit replay, 208, 4)
   heights = ([sight.of_bench(played.moments[208])] + glided).map(seen => {
@@ -166,7 +166,7 @@ test "late weights that are called off stay where they were until the last momen
 
 test "the rod comes at its first moment, glides, and stays still through its last" {
   set_time_limit(2m)
-  played = play(:canteen, Plan.steady(7), is_players: true, hand: sweep)
+  played = play(:players_try, :canteen, Plan.steady(7), hand: sweep)
   var replay = played.replay()
 
   // It's there from moment 141 to 200, and the glass holds it back until 143.

@@ -27,7 +27,7 @@ pub fn of_bench(bench: Bench) -> Sight {
     rod: bench.rod,
     felt: bench.rig.felt,
     // The ballast is never let go in a rehearsal.
-    ballast_fall: if bench.attempt.is_rehearsal { none } else { fall },
+    ballast_fall: if bench.attempt.kind == :rehearsal { none } else { fall },
   }
 }
 

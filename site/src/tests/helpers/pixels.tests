@@ -48,7 +48,7 @@ pub data Twin { looks: List<Look>, centers: List<Vec2>, motes: Motes }
 
 // Runs a steady try on Canteen outside the page, as far as this moment.
 pub fn twin_at(moment: Int, strength: Int) -> Twin {
-  played = play(:canteen, Plan.steady(strength), until: moment)
+  played = play(:tours_try, :canteen, Plan.steady(strength), until: moment)
   var specks = Motes()
   for bench in played.moments[1..] { specks.step(bench) }
   reached = played.bench().rig
