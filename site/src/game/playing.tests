@@ -13,6 +13,12 @@ pub data Played { moments: List<Bench> }
 
 pub fn hands_off(edit _bench: Bench) -> Vec? { none }
 
+// The rod sweeps through the bath for a second from bar 15.
+pub fn sweep(edit bench: Bench) -> Vec? {
+  swept = bench.attempt.ticks() - 140
+  if 0 <= swept < 60 { Vec { x: F64(swept), y: 12.0 } } else { none }
+}
+
 // Plays a try to its verdict, or else to the moment `until`. The player's begins with a mixing.
 // Before each tick, `hand` may draw on the chart, and says where it's pressing on the bath.
 pub fn play(

@@ -1,15 +1,18 @@
 // A second look at a row's try, which can be stopped at any moment. It only reads what the row
 // kept.
-import ../rules/bath { Bath, diameter, stop_height }
+import ../rules/bath { diameter, stop_height }
 import ../rules/battery { Strength }
 import ../rules/columns { find_bearing }
 import ./attempt { Attempt }
 import ./logbook { Entry }
-import ./still { Quarters, Still }
+import ./still { Still }
 
 // `force` is in hundredths of the cup's weight, and `height` is in tenths of a bead above the
 // stops.
 pub data Readout { moment: Size, force: Int, strength: Strength, height: Int, bearing: Int }
+
+// How far it is from one moment toward the next.
+pub type Quarters = Int where 0 <= it < 4
 
 // Moment 0 is the playhead setting off, and each other is the end of that tick. `moment` is the
 // last one reached, and `quarters` is how far it has gone toward the next.
@@ -115,11 +118,6 @@ pub fn Replay.next_still(self) -> read Still {
   claim identical(result, @row.stills[@moment + 1].value)
 
   @row.stills[@moment + 1].value
-}
-
-// The bath as it's drawn.
-pub fn Replay.bath(self) -> Bath {
-  if @quarters == 0 { @still().bath() } else { @still().bath_toward(@next_still(), @quarters) }
 }
 
 // What's left in the battery.

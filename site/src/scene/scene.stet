@@ -13,6 +13,7 @@ import ../physics/solver { tick_seconds }
 import ../rules/battery { Strength, full_strength }
 import ./beads
 import ./film
+import ./glide
 import ./instruments
 import ./motes { Motes }
 import ./platform { Platform }
@@ -121,8 +122,10 @@ pub fn Scene.draw(self, canvas: HTMLCanvasElement, bench: Bench, replay: Replay?
   claim before beads.draw(_, shown) {
     match replay {
       some(open) if open.quarters == 0 => beads.are_looks_of(shown, open.still().bath())
-      some(open) =>
-        beads.are_looks_of(shown, open.still().bath_toward(open.next_still(), open.quarters))
+      some(open) => beads.are_looks_of(
+        shown,
+        glide.bath_between(open.still(), open.next_still(), open.quarters),
+      )
       none => beads.are_looks_of(shown, bench.rig.bath)
     }
   }
@@ -164,5 +167,5 @@ fn Scene.draw_bench(self, edit pass: RenderPass, seen: Sight) {
 
 fn Scene.draw_instruments(self, edit pass: RenderPass, seen: Sight) {
   instruments.draw_battery(edit pass, @charge, @tank.field, @tank.seconds)
-  instruments.draw_gauge(edit pass, F32(seen.felt), F32(seen.cup.limit) / 100)
+  instruments.draw_gauge(edit pass, F32(seen.needle), F32(seen.cup.limit) / 100)
 }
