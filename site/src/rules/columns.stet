@@ -186,18 +186,17 @@ pub proof fn no_weight_crosses_a_cut(bath: Bath, is_upper: [Bool], at: Size) {
   }
 }
 
-// A level line that every bead misses by over a twentieth of its width. The number is written out,
-// so that loosening `slack` would break this proof.
+// A level line that every bead misses by over a twentieth of its width.
 spec fn is_clear_oil(bath: Bath, height: Int) -> Bool {
   0 <= height <= bath.platform
     and every bead in bath.beads { bead.y < height - 5500 or bead.y > height + 5500 }
 }
 
 // Nothing is said to bear weight while a layer of clear oil lies between platform and floor.
+// That's one shape of cut, with the beads above the line as the upper lot.
 pub proof fn no_weight_crosses_clear_oil(bath: Bath, height: Int, at: Size) {
   require is_clear_oil(bath, height) and at < bath.beads.size
   claim not bears_weight(bath, at)
 
-  floor_side_stays_below(bath, height, at)
-  platform_side_stays_above(bath, height, at)
+  no_weight_crosses_a_cut(bath, bath.beads.map(bead => bead.y > height), at)
 }

@@ -61,27 +61,3 @@ proof fn column_stays_above_cut(bath: Bath, is_upper: [Bool], column: Column, k:
 
   if k > 0 { column_stays_above_cut(bath, is_upper, column, k - 1) }
 }
-
-proof fn floor_side_stays_below(bath: Bath, height: Int, at: Int) {
-  require is_clear_oil(bath, height) and 0 <= at < bath.beads.size
-  claim if is_joined_to_floor(bath, at) { bath.beads[at].y < height }
-  decreases at
-
-  prove every lower in 0..at {
-    if is_joined_to_floor(bath, lower) { bath.beads[lower].y < height }
-  } by {
-    floor_side_stays_below(bath, height, lower)
-  }
-}
-
-proof fn platform_side_stays_above(bath: Bath, height: Int, at: Int) {
-  require is_clear_oil(bath, height) and 0 <= at < bath.beads.size
-  claim if is_joined_to_platform(bath, at) { bath.beads[at].y > height }
-  decreases bath.beads.size - at
-
-  prove every upper in at + 1..bath.beads.size {
-    if is_joined_to_platform(bath, upper) { bath.beads[upper].y > height }
-  } by {
-    platform_side_stays_above(bath, height, upper)
-  }
-}
