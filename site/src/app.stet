@@ -86,7 +86,7 @@ task play {
     // A replay can jump between two ticks.
     if session.replay is some(open) { @scenery.follow(open) }
     graphics.resize_to_display(canvas)
-    @scenery.draw(canvas, session.world, session.replay, session.best)
+    @scenery.draw(canvas, session.world, session.replay, session.records)
   }
 }
 

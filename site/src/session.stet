@@ -3,17 +3,17 @@ import storage
 import ./game/attempt { Attempt }
 import ./game/bench { Bench }
 import ./game/cups { Cup }
-import ./game/drafts { Drafts }
 import ./game/logbook { Entry, Logbook }
 import ./game/records { Records, earns_stars }
 import ./game/replay { Replay }
 import ./game/tour { acts }
+import ./game/undropped { Undropped }
 import ./physics/iron { Vec }
 import ./rules/plan { Mark }
 
 pub var world = Bench.for_tour(acts[0].cup, acts[0].plan)
 var log = Logbook()
-var unplayed = Drafts()
+var undropped = Undropped()
 live saved = storage.slot("records", Records())
 
 // The tour keeps a logbook of its own, so that it never crowds out the player's tries.
@@ -40,11 +40,11 @@ pub live is_dropping =
 
 pub live is_touring = @touring is not none
 pub live is_replaying = @replay is not none
-pub live best = @saved.value
+pub live records = @saved.value
 pub live cup = @world.cup()
-pub live best_catch = @best.best_catch(@cup)
+pub live best_catch = @records.best_catch(@cup)
 pub live drawing = @world.plan
-pub live other_draft = @unplayed.other_than(@drawing)
+pub live next_undropped = @undropped.other_than(@drawing)
 pub live playhead = @replay?.moment else @world.attempt.ticks()
 pub live charge = @replay?.charge() else @world.attempt.battery.charge
 pub live readout = @replay?.readout()
@@ -67,7 +67,7 @@ fn step_bench(pointer: Vec?) {
 
 fn note(ended: Attempt) {
   if edit @touring is some(shown) { shown.log.add(ended) } else { @log.add(ended) }
-  if ended.kind == :players_try { @unplayed.forget(ended.plan) }
+  if ended.kind == :players_try { @undropped.forget(ended.plan) }
   if earns_stars(ended) { save_catch(ended) }
 }
 
@@ -104,7 +104,7 @@ pub fn draw(from: Mark, to: Mark) {
   take_over()
   before = copy @drawing
   @world.plan.draw(from, to)
-  @unplayed.note_stroke(before, @world.plan)
+  @undropped.note_stroke(before, @world.plan)
 }
 
 pub fn drop_cup() {
@@ -149,8 +149,8 @@ pub fn bring_back(number: Int) {
   take_over()
 }
 
-pub fn bring_back_draft() {
-  @world.plan = @other_draft else return
+pub fn bring_back_undropped() {
+  @world.plan = @next_undropped else return
   take_over()
 }
 

@@ -57,7 +57,7 @@ pub fn Records.note(edit self, attempt: Attempt) {
 
   // A catch is kept if it's the first or the cheapest, or ties with a charge that has no drawing.
   spec spent = attempt.battery.spent
-  spec is_best = match old @best(attempt.cup) {
+  spec is_best = match old @least_charge(attempt.cup) {
     some(least) => spent < least or (spent == least and old @best_catch(attempt.cup) is none)
     none => true
   }
@@ -89,7 +89,7 @@ pub fn Records.note(edit self, attempt: Attempt) {
 fn Records.note_catch(edit self, cup: Cup, spent: Int, plan: Plan) {
   require 0 <= spent <= cup.battery
 
-  if @best(cup) is some(least) {
+  if @least_charge(cup) is some(least) {
     if spent > least or (spent == least and @best_catch(cup) is not none) { return }
   }
 
@@ -98,7 +98,7 @@ fn Records.note_catch(edit self, cup: Cup, spent: Int, plan: Plan) {
 }
 
 // Saved text can hold any number, so one that no catch could have spent doesn't count.
-fn Records.best(self, cup: Cup) -> Int? {
+fn Records.least_charge(self, cup: Cup) -> Int? {
   spent = try @least_spent.get(cup.name)
   if 0 <= spent <= cup.battery { spent } else { none }
 }
@@ -107,7 +107,7 @@ pub fn Records.stars(self, cup: Cup) -> Int {
   claim 0 <= result <= 3
   claim (result > 0) == (@least_spent.get(cup.name) is some(saved) and 0 <= saved <= cup.battery)
 
-  spent = @best(cup) else return 0
+  spent = @least_charge(cup) else return 0
   cup.stars_for(spent)
 }
 
@@ -117,7 +117,7 @@ pub fn Records.best_catch(self, cup: Cup) -> BestCatch? {
     @stars(cup) > 0 and @least_spent.get(cup.name) == found.spent
   }
 
-  spent = try @best(cup)
+  spent = try @least_charge(cup)
   saved = try @drawings.get(cup.name)
   strengths = try json.try_decode<List<Strength>>(saved.text())
   BestCatch { spent, plan: try Plan.with_strengths(strengths) }

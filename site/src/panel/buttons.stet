@@ -52,12 +52,12 @@ pub view Buttons() {
         <Icon name={icons.play}/>"Watch"
       }
     </button>
-    if session.other_draft is not none {
+    if session.next_undropped is not none {
       <button
         id="undropped"
         aria-label="Bring back an undropped drawing"
         data-tip="Bring back a drawing that you haven't dropped"
-        on.click={session.bring_back_draft()}
+        on.click={session.bring_back_undropped()}
       >
         "Undropped"
       </button>

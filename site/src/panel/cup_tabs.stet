@@ -15,7 +15,7 @@ pub view CupTabs() {
     >
       view label(cup) {
         <span>{cup.title}</span>
-        <small class="stars">{words.as_stars(session.best.stars(cup))}</small>
+        <small class="stars">{words.as_stars(session.records.stars(cup))}</small>
       }
     </tabs.Tabs>
     <tabs.Panel id="cups">

@@ -84,15 +84,9 @@ fn Scene.ease(edit self, strength: Strength, is_loose: Bool) {
 
 fn Scene.make_waves(edit self, height: F64, speed: F64, is_mixing: Bool = false) {
   is_crossing = (height - oil.depth + 0.7).abs() < 0.7
-  stirring = if is_crossing {
-    min(speed.abs() * 0.008, 0.09)
-  } else if is_mixing {
-    0.006
-  } else {
-    0.0
-  }
+  swell = if is_crossing { min(speed.abs() * 0.008, 0.09) } else if is_mixing { 0.006 } else { 0.0 }
 
-  @tank.slosh = @tank.slosh * 0.98 + F32(stirring)
+  @tank.slosh = @tank.slosh * 0.98 + F32(swell)
 }
 
 // A stiff catch bursts the cup, and the jolt of the stops splits it.
@@ -116,7 +110,13 @@ pub fn place_under(point: Vec2, canvas_size: Vec2) -> Vec2 {
   camera.top_left + point / canvas_size * camera.size
 }
 
-pub fn Scene.draw(self, canvas: HTMLCanvasElement, bench: Bench, replay: Replay?, best: Records) {
+pub fn Scene.draw(
+  self,
+  canvas: HTMLCanvasElement,
+  bench: Bench,
+  replay: Replay?,
+  records: Records,
+) {
   // A frame draws the replay's beads, or else the bench's, and draws them once.
   claim if succeeds { beads.draw.calls.size == 1 }
   claim before beads.draw(_, shown) {
@@ -136,7 +136,7 @@ pub fn Scene.draw(self, canvas: HTMLCanvasElement, bench: Bench, replay: Replay?
   light = frame.render_to_texture(frame.width, frame.height, transparent, (edit pass) => {
     pass.camera = camera
     room.draw(edit pass, @tank.field)
-    shelves.draw(edit pass, best)
+    shelves.draw(edit pass, records)
     @draw_bench(edit pass, seen)
   })
 

@@ -11,10 +11,10 @@ const scale: F32 = 0.6
 
 data Shelf { at: Vec2, cup: Cup, is_won: Bool }
 
-pub fn draw(edit pass: RenderPass, best: Records) {
+pub fn draw(edit pass: RenderPass, records: Records) {
   shelves = Cup.all.map(cup => {
     at = vec2(-9.5 + 75 * F32(Int(cup) / 3), 52 - 12.5 * F32(Int(cup) % 3))
-    Shelf { at, cup, is_won: best.stars(cup) > 0 }
+    Shelf { at, cup, is_won: records.stars(cup) > 0 }
   })
 
   pass.draw_quads(

@@ -3,11 +3,11 @@
 import ../rules/plan { Plan }
 
 // The one that was drawn on last comes last.
-pub type Drafts { plans: List<Plan> = [] }
+pub type Undropped { plans: List<Plan> = [] }
 
-pub fn Drafts.new() -> Drafts { Drafts {} }
+pub fn Undropped.new() -> Undropped { Undropped {} }
 
-pub fn Drafts.note_stroke(edit self, before: Plan, after: Plan) {
+pub fn Undropped.note_stroke(edit self, before: Plan, after: Plan) {
   claim @plans.has(after)
   claim every plan in old @plans { plan == before or @plans.has(plan) }
 
@@ -15,14 +15,14 @@ pub fn Drafts.note_stroke(edit self, before: Plan, after: Plan) {
   @plans.push(after)
 }
 
-pub fn Drafts.forget(edit self, played: Plan) {
+pub fn Undropped.forget(edit self, played: Plan) {
   claim every plan in old @plans { @plans.has(plan) == (plan != played) }
 
   @plans.retain(plan => plan != played)
 }
 
 // Asking again with each answer goes round them all, from the newest back.
-pub fn Drafts.other_than(self, shown: Plan) -> Plan? {
+pub fn Undropped.other_than(self, shown: Plan) -> Plan? {
   claim match result {
     some(other) => @plans.has(other) and other != shown
     none => every plan in @plans { plan == shown }
