@@ -14,6 +14,21 @@ with test_tabs
 
 // ## Tries and cups
 
+// By 11 seconds, the tour has moved on to another cup.
+test "a first catch goes just as README.md shows, however long the tour has played" {
+  set_time_limit(30m)
+  tab = open_page(1280, 720)
+  wait(each(0s, 11s))
+  tab.click("Take over")
+  choose_cup(tab, "Canteen")
+  set_bars(tab, 1, 36, 7)
+  expect tab.texts(css("#cost")) == ["Costs 2,520 of 4,000"]
+  tab.click("Drop the cup")
+  wait_for_verdict(tab)
+  expect tab.texts(css(".verdict h2")) == ["Caught ★★☆"]
+  expect rows_shown(tab) == ["1 | Caught | 1.81× | 2,520"]
+}
+
 test "each try is explained, leaves a trace and a row, and can be brought back" {
   set_time_limit(30m)
   tab = open_page()
